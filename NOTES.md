@@ -1,0 +1,16 @@
+# Notes
+
+## Open questions about the spec
+- **What is "a cost per step of change"?** Here each cell has a cost for a step up and one for a step down, both 1 unless the caller says otherwise. A single cost for the whole table is the simplest case of that.
+- **Which repair, when several are cheapest?** The one with the fewest steps of change, and among those the one with the most severe grades, since understating a risk is usually the worse mistake.
+- **Does a repair fill in blank cells?** No. They stay blank, and the caller picks from their ranges.
+- **What is a blank cell's range in an inconsistent table?** No grade would make that table consistent, so the call fails with a violation. Ask the repaired table.
+
+## Rules that must always hold
+1. Every pair of cells in which the better input has the worse grade is listed, and no other pair is.
+2. A repaired table has no violations.
+3. No cheaper repair exists under my costs.
+4. My locked cells never change.
+5. A repair is refused only when two locked cells contradict each other, and then I'm told which two.
+6. A consistent table comes back untouched.
+7. A blank cell's range has every grade that keeps the table consistent, and no other.
