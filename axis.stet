@@ -1,0 +1,56 @@
+import graph
+import ./core/order { Link, Order }
+import ./input_error { InputError }
+import ./names
+
+// One input of a table, such as likelihood or impact, with the levels that it can take.
+pub type Axis {
+  pub readonly name: Text,
+  pub readonly levels: List<Text>,
+  internal readonly order: Order,
+  positions: Map<Text, Size>,
+}
+
+// An axis whose levels are listed from the best input to the worst.
+pub fn Axis.ordered(name: Str, levels: [Text]) -> Axis fails InputError {
+  if levels.is_empty() { fail :no_levels(name) }
+  if names.first_repeat(levels) is some(level) { fail :repeated_level(name, level) }
+  Axis { name, levels, order: Order.chain(levels.size), positions: names.positions_of(levels) }
+}
+
+// An axis on which only some levels can be compared. Each pair is a better level and then a worse
+// one, and whatever follows from the pairs counts too. The levels can be listed in any order.
+pub fn Axis.partly_ordered(name: Str, levels: [Text], pairs: [(Text, Text)]) -> Axis
+    fails InputError {
+  var axis = Axis.ordered(name, levels), links = List<Link>()
+  for (better, worse) in pairs {
+    links.push(Link { better: axis.position_of(better), worse: axis.position_of(worse) })
+  }
+
+  // Pairing a level with itself says nothing.
+  links.retain(link => link.better != link.worse)
+  ranks = axis.ranks_under(links)
+  links.sort_by(link => ranks[link.better])
+  axis.order = Order.of_links(levels.size, links)
+  axis
+}
+
+// Where a level is in `levels`.
+pub fn Axis.position_of(self, level: Str) -> Size fails InputError {
+  @positions.get(level) else fail :unknown_level(@name, level)
+}
+
+// Numbers the levels so that every link leads to a higher number. A circle is refused because it's
+// most likely a pair that was written backward, and would force its levels to have equal grades.
+fn Axis.ranks_under(self, links: [Link]) -> List<Size> fails InputError {
+  var worse_levels = List.filled(@levels.size, List<Int>())
+  for link in links { worse_levels[link.better].push(link.worse) }
+
+  worst_first = graph.Graph.of_lists(worse_levels).reverse_toposort() catch cycle {
+    fail :circular_order(@name, cycle.nodes.map(level => @levels[level]))
+  }
+
+  var ranks = List.filled(@levels.size, Size(0))
+  for rank, level in worst_first.reversed() { ranks[level] = rank }
+  ranks
+}

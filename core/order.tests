@@ -1,0 +1,10 @@
+fn pairs(order: Order) -> List<(Int, Int)> { order.links.map(link => (link.better, link.worse)) }
+
+expect pairs(Order.chain(1)) == []
+expect pairs(Order.chain(3)) == [(0, 1), (1, 2)]
+
+test "a product links each cell to its neighbors along both axes" {
+  grid = Order.chain(2).times(Order.chain(3))
+  expect grid.size == 6
+  expect pairs(grid) == [(0, 3), (1, 4), (2, 5), (0, 1), (1, 2), (3, 4), (4, 5)]
+}

@@ -1,0 +1,17 @@
+// Looks up levels and grades by name.
+
+// Maps each name to its position. If a name is repeated, the last position wins.
+pub fn positions_of(names: [Text]) -> Map<Text, Size> {
+  var positions = Map<Text, Size>()
+  for position, name in names { positions[name] = position }
+  positions
+}
+
+pub fn first_repeat(names: [Text]) -> Text? {
+  var seen = Set<Str>()
+  for name in names {
+    if not seen.add(name) { return name }
+  }
+
+  none
+}
