@@ -11,6 +11,8 @@ pub type Axis {
   positions: Map<Text, Size>,
 }
 
+Axis is Equal
+
 // An axis whose levels are listed from the best input to the worst.
 pub fn Axis.ordered(name: Str, levels: [Text]) -> Axis fails InputError {
   if levels.is_empty() { fail :no_levels(name) }

@@ -1,10 +1,145 @@
 // Finds the places in a graded table where a better input gets a worse outcome, and computes the
 // cheapest repair.
+//
+// Cells and grades are numbered from 0. Grade 0 is the mildest, and cells are numbered row by row,
+// so the last axis changes fastest. `cell_at` and `grade_named` find those numbers by name, and
+// passing a number that's out of range panics, as it does with a list.
 
 pub module
 
-import ./axis
+import ./axis as axis_module
+import ./core/order { Order }
 import ./input_error
+import ./names
 
-pub type Axis = axis.Axis
+pub type Axis = axis_module.Axis
 pub type InputError = input_error.InputError
+
+// What it costs to move a cell by one grade. A step up makes it more severe.
+pub data StepCost { up: u32 = 1, down: u32 = 1 }
+
+// A cell with no grade is blank.
+pub data Cell { grade: Size?, is_locked: Bool, cost: StepCost }
+
+pub type Table {
+  pub readonly axes: List<Axis>,
+  pub readonly grades: List<Text>,
+  pub readonly cells: List<Cell>,
+  order: Order,
+}
+
+Table is Equal
+
+// `grades` goes from the mildest to the most severe. `cells` has the name of each cell's grade, row
+// by row, or "" for a blank. Every cell starts unlocked, with the same cost.
+pub fn Table.new(
+  take axes: List<Axis>,
+  take grades: List<Text>,
+  cells: [Text],
+  cost: StepCost = StepCost {},
+) -> Table fails InputError {
+  if grades.is_empty() { fail :no_grades }
+  if grades.has("") { fail :unnamed_grade }
+  if names.first_repeat(grades) is some(grade) { fail :repeated_grade(grade) }
+
+  // This comes before the order is built, so that axes alone can't ask for endless memory.
+  if cell_count(axes) != cells.size {
+    fail :wrong_cell_count(axes.map(axis => axis.levels.size), cells.size)
+  }
+
+  numbers = names.positions_of(grades)
+  var parsed = List<Cell>()
+  for name in cells {
+    grade = numbers.get(name)
+    if grade is none and name != "" { fail :unknown_grade(name) }
+    parsed.push(Cell { grade, is_locked: false, cost })
+  }
+
+  order = order_of(axes)
+  Table { axes, grades, cells: parsed, order }
+}
+
+// Returns none if the count doesn't fit in an Int.
+fn cell_count(axes: [Axis]) -> Int? {
+  var count = 1
+  for axis in axes { count = try count.checked_mul(axis.levels.size) }
+  count
+}
+
+fn order_of(axes: [Axis]) -> Order {
+  var order = Order.chain(1)
+  for axis in axes { order = order.times(axis.order) }
+  order
+}
+
+// The number of the cell that has these levels, one for each axis.
+pub fn Table.cell_at(self, levels: [Text]) -> Size fails InputError {
+  if levels.size != @axes.size { fail :wrong_level_count(@axes.size, levels.size) }
+
+  var cell: Size = 0
+  for at, axis in @axes {
+    cell = cell * axis.levels.size + axis.position_of(levels[at])
+  }
+
+  cell
+}
+
+// A cell's level on each axis.
+pub fn Table.levels_of(self, cell: Size) -> List<Text> {
+  require cell < @cells.size
+
+  var levels = List<Text>(), rest = cell
+  for axis in reverse @axes {
+    levels.push(axis.levels[rest % axis.levels.size])
+    rest /= axis.levels.size
+  }
+
+  levels.reverse()
+  levels
+}
+
+pub fn Table.grade_named(self, name: Str) -> Size fails InputError {
+  @grades.find_where(grade => grade == name) else fail :unknown_grade(name)
+}
+
+// The name of a cell's grade, or "" if it's blank, as `Table.new` takes it.
+pub fn Table.grade_name(self, cell: Size) -> Str {
+  require cell < @cells.size
+
+  if @cells[cell].grade is some(grade) { @grades[grade] } else { "" }
+}
+
+// A cell's levels and grade for a person to read, such as "likely/minor (high)".
+pub fn Table.describe(self, cell: Size) -> Text {
+  require cell < @cells.size
+
+  grade = if @cells[cell].grade is none { "blank" } else { @grade_name(cell) }
+  "{@levels_of(cell).join("/")} ({grade})"
+}
+
+// Gives a cell a grade, or makes it blank. A locked cell has to be unlocked first.
+pub fn Table.set_grade(edit self, cell: Size, grade: Size?) fails InputError {
+  require cell < @cells.size
+  require grade is not some(number) or number < @grades.size
+
+  if @cells[cell].is_locked and @cells[cell].grade != grade { fail :locked_cell(@describe(cell)) }
+  @cells[cell].grade = grade
+}
+
+pub fn Table.set_cost(edit self, cell: Size, cost: StepCost) {
+  require cell < @cells.size
+
+  @cells[cell].cost = cost
+}
+
+pub fn Table.lock(edit self, cell: Size) {
+  require cell < @cells.size
+
+  @cells[cell].is_locked = true
+}
+
+pub fn Table.unlock(edit self, cell: Size) {
+  require cell < @cells.size
+
+  @cells[cell].is_locked = false
+}
