@@ -8,12 +8,14 @@
 pub module
 
 import ./axis as axis_module
+import ./core/limits { Range }
 import ./core/order { Order }
 import ./input_error
 import ./names
 
 pub type Axis = axis_module.Axis
 pub type InputError = input_error.InputError
+pub type Violation = limits.Violation
 
 // What it costs to move a cell by one grade. A step up makes it more severe.
 pub data StepCost { up: u32 = 1, down: u32 = 1 }
@@ -29,6 +31,17 @@ pub type Table {
 }
 
 Table is Equal
+
+// The grades that a blank cell could be given, from `lowest` to `highest` and including both.
+pub data BlankRange { cell: Size, lowest: Size, highest: Size }
+
+// The table has this violation, and maybe others, so no grade in a blank cell would make it
+// consistent.
+pub data Inconsistent { violation: Violation, description: Text }
+
+Inconsistent is Shown {
+  fn text(self) -> Text { "the table is inconsistent: {@description}" }
+}
 
 // `grades` goes from the mildest to the most severe. `cells` has the name of each cell's grade, row
 // by row, or "" for a blank. Every cell starts unlocked, with the same cost.
@@ -117,6 +130,13 @@ pub fn Table.describe(self, cell: Size) -> Text {
   "{@levels_of(cell).join("/")} ({grade})"
 }
 
+// A violation for a person to read.
+pub fn Table.explain(self, violation: Violation) -> Text {
+  require violation.better < @cells.size, violation.worse < @cells.size
+
+  "{@describe(violation.better)} is a better input than {@describe(violation.worse)}"
+}
+
 // Gives a cell a grade, or makes it blank. A locked cell has to be unlocked first.
 pub fn Table.set_grade(edit self, cell: Size, grade: Size?) fails InputError {
   require cell < @cells.size
@@ -142,4 +162,36 @@ pub fn Table.unlock(edit self, cell: Size) {
   require cell < @cells.size
 
   @cells[cell].is_locked = false
+}
+
+// Whether no better input gets a more severe grade.
+pub fn Table.is_consistent(self) -> Bool {
+  _ = limits.tighten(@order, @graded_ranges()) catch _ { return false }
+  true
+}
+
+// The range of each blank cell, in the order of the cells. Each range supposes that the other
+// blanks stay blank, so ask again after you fill one.
+pub fn Table.blank_ranges(self) -> List<BlankRange> fails Inconsistent {
+  ranges = limits.tighten(@order, @graded_ranges()) catch violation {
+    fail Inconsistent { violation, description: @explain(violation) }
+  }
+
+  var blanks = List<BlankRange>()
+  for cell, range in ranges {
+    if @cells[cell].grade is none {
+      blanks.push(BlankRange { cell, lowest: range.low, highest: range.high })
+    }
+  }
+
+  blanks
+}
+
+// Pins every graded cell to its grade.
+fn Table.graded_ranges(self) -> List<Range> {
+  @cells.map(cell => range_for(cell.grade, @grades.size))
+}
+
+fn range_for(pinned: Size?, grade_count: Size) -> Range {
+  Range { low: pinned else 0, high: pinned else (grade_count - 1) }
 }

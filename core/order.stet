@@ -42,3 +42,9 @@ pub fn Order.times(self, columns: Order) -> Order {
 
   Order { size: @size * width, links }
 }
+
+// The same order, upside down.
+pub fn Order.reversed(self) -> Order {
+  links = @links.reversed().map(link => Link { better: link.worse, worse: link.better })
+  Order { size: @size, links }
+}

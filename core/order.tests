@@ -8,3 +8,5 @@ test "a product links each cell to its neighbors along both axes" {
   expect grid.size == 6
   expect pairs(grid) == [(0, 3), (1, 4), (2, 5), (0, 1), (1, 2), (3, 4), (4, 5)]
 }
+
+expect pairs(Order.chain(3).reversed()) == [(2, 1), (1, 0)]

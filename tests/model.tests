@@ -1,0 +1,98 @@
+// Random tables, and a slow model of them that's written from the spec and shares no code with the
+// package.
+import monotone { Axis, StepCost, Table }
+import random
+import ./examples { numbered }
+
+pub data Model {
+  table: Table,
+  // `is_no_worse[a][b]` says that cell a's input is at least as good as cell b's on every axis.
+  is_no_worse: List<List<Bool>>,
+}
+
+pub fn random_model(seed: u64, max_cells: Size, max_grades: Size) -> Model {
+  var rng = random.new(seed), axes = List<Axis>(), is_no_worse: List<List<Bool>> = [[true]]
+  axis_count = 1 + rng.below(3)
+  for at in 0..axis_count {
+    room = max_cells / is_no_worse.size
+    size = if at == axis_count - 1 {
+      room - rng.below(min(room, 3))
+    } else {
+      1 + rng.below(min(room, 5))
+    }
+
+    (axis, relation) = random_axis(edit rng, "axis{at}", size)
+    axes.push(axis)
+    is_no_worse = combined(is_no_worse, relation)
+  }
+
+  grade_count = 1 + rng.below(max_grades)
+  var table = Table.new(axes, numbered("g", grade_count), List.filled(is_no_worse.size, ""))
+  fill_at_random(edit rng, edit table)
+  Model { table, is_no_worse }
+}
+
+fn random_axis(edit rng: random.Rng, name: Str, size: Size) -> (Axis, List<List<Bool>>) {
+  levels = numbered(name, size)
+  if rng.below(2) == 0 {
+    return (
+      Axis.ordered(name, levels),
+      List.filled_by(size, a => List.filled_by(size, b => a <= b)),
+    )
+  }
+
+  // Pairs only go forward in a shuffled list, so they never make a circle.
+  var shuffled = List.filled_by(size, level => level), pairs = List<(Text, Text)>()
+  var relation = List.filled_by(size, a => List.filled_by(size, b => a == b))
+  rng.shuffle(edit shuffled)
+  for _ in 0..rng.below(2 * size) {
+    (one, other) = (rng.below(size), rng.below(size))
+    (better, worse) = (shuffled[min(one, other)], shuffled[max(one, other)])
+    pairs.push((levels[better], levels[worse]))
+    relation[better][worse] = true
+  }
+
+  for via in 0..size {
+    for a in 0..size {
+      for b in 0..size {
+        if relation[a][via] and relation[via][b] { relation[a][b] = true }
+      }
+    }
+  }
+
+  (Axis.partly_ordered(name, levels, pairs), relation)
+}
+
+fn combined(rows: [List<Bool>], columns: [List<Bool>]) -> List<List<Bool>> {
+  rows.flat_map(row => columns.map(column => row.flat_map(a => column.map(b => a and b))))
+}
+
+// Each table has its own share of blanks and locks, and its own scale of costs. Small costs make
+// ties, and large ones test the arithmetic.
+fn fill_at_random(edit rng: random.Rng, edit table: Table) {
+  blank_percent = [0, 20, 50, 80][rng.below(4)]
+  lock_percent = [0, 3, 10, 30][rng.below(4)]
+  (least_cost, cost_count) = [(1, 1), (0, 3), (0, 100), (Int(u32.max_value()) - 2, 3)][rng.below(4)]
+  for cell in 0..table.cells.size {
+    if rng.below(100) >= blank_percent { table.set_grade(cell, rng.below(table.grades.size)) }
+    if rng.below(100) < lock_percent { table.lock(cell) }
+    (up, down) = (least_cost + rng.below(cost_count), least_cost + rng.below(cost_count))
+    table.set_cost(cell, StepCost { up: u32(up), down: u32(down) })
+  }
+}
+
+pub fn Model.grades(self) -> List<Size?> { @table.cells.map(cell => cell.grade) }
+
+// The pairs in which a better input gets a worse outcome, if the cells have these grades.
+pub fn Model.violations(self, grades: [Size?]) -> List<(Int, Int)> {
+  var pairs = List<(Int, Int)>()
+  for a, first in grades {
+    for b, second in grades {
+      if @is_no_worse[a][b] and first is some(x) and second is some(y) and x > y {
+        pairs.push((a, b))
+      }
+    }
+  }
+
+  pairs
+}
