@@ -10,6 +10,7 @@ pub module
 import ./axis as axis_module
 import ./core/limits { Range }
 import ./core/order { Order }
+import ./core/violations
 import ./input_error
 import ./names
 
@@ -169,6 +170,10 @@ pub fn Table.is_consistent(self) -> Bool {
   _ = limits.tighten(@order, @graded_ranges()) catch _ { return false }
   true
 }
+
+// Every pair of cells in which the better input has the more severe grade, whether or not they're
+// neighbors. They're sorted by the better cell, and then by the worse one.
+pub fn Table.violations(self) -> List<Violation> { violations.find_all(@order, @graded_ranges()) }
 
 // The range of each blank cell, in the order of the cells. Each range supposes that the other
 // blanks stay blank, so ask again after you fill one.

@@ -8,6 +8,8 @@ pub data Range { low: Int, high: Int }
 // Two cells, of which `better` has the better input and yet the more severe grade.
 pub data Violation { better: Size, worse: Size }
 
+Violation is Ordered
+
 // Narrows each range to the grades that its cell can have in a consistent table. If there's no such
 // table, it fails with two cells whose ranges rule one out.
 pub fn tighten(order: Order, ranges: [Range]) -> List<Range> fails Violation {

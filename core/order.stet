@@ -48,3 +48,10 @@ pub fn Order.reversed(self) -> Order {
   links = @links.reversed().map(link => Link { better: link.worse, worse: link.better })
   Order { size: @size, links }
 }
+
+// For each number, those that a single link leads to.
+pub fn Order.successors(self) -> List<List<Size>> {
+  var successors = List.filled(@size, List<Size>())
+  for link in @links { successors[link.better].push(link.worse) }
+  successors
+}
