@@ -7,7 +7,10 @@
 
 pub module
 
+part repair
+
 import ./axis as axis_module
+import ./core/cheapest { Goal }
 import ./core/limits { Range }
 import ./core/order { Order }
 import ./core/violations

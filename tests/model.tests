@@ -96,3 +96,38 @@ pub fn Model.violations(self, grades: [Size?]) -> List<(Int, Int)> {
 
   pairs
 }
+
+pub fn Model.locked_grades(self) -> List<Size?> {
+  @table.cells.map(cell => if cell.is_locked { cell.grade } else { none })
+}
+
+// What it costs to give the cells these grades, and how many steps that takes.
+pub fn Model.price(self, grades: [Size?]) -> (Int, Int) {
+  var cost = 0, steps = 0
+  for at, cell in @table.cells {
+    if cell.grade is some(from) and grades[at] is some(to) {
+      for _ in from..to { cost += cell.cost.up }
+      for _ in to..from { cost += cell.cost.down }
+      steps += (to - from).abs()
+    }
+  }
+
+  (cost, steps)
+}
+
+// Every way to regrade the unlocked cells that leaves no violation.
+pub fn Model.all_repairs(self) -> List<List<Size?>> {
+  var repairs: List<List<Size?>> = [[]]
+  for cell in @table.cells {
+    choices: List<Size?> = if cell.is_locked or cell.grade is none {
+      [cell.grade]
+    } else {
+      List.filled_by(@table.grades.size, grade => some(Size(grade)))
+    }
+
+    repairs = repairs.flat_map(start => choices.map(choice => start + [choice]))
+    repairs.retain(start => @violations(start).is_empty())
+  }
+
+  repairs
+}

@@ -1,0 +1,94 @@
+import monotone { Change, Obstacle, StepCost, Table, Violation }
+import ./examples { grid, numbered, numbered_axis }
+import ./model { random_model }
+
+test "one stray cell is changed, and not the many that it contradicts" {
+  repair = grid("hll/llm/lmh").repair()
+  expect repair.table == grid("lll/llm/lmh")
+  expect repair.changes == [Change { cell: 0, from: 2, to: 0 }] and repair.cost == 2
+}
+
+test "the costs decide which way a repair goes" {
+  expect grid("hl", StepCost { up: 2, down: 3 }).repair().changes
+    == [Change { cell: 1, from: 0, to: 2 }]
+  expect grid("hl", StepCost { up: 3, down: 2 }).repair().changes
+    == [Change { cell: 0, from: 2, to: 0 }]
+
+  var table = grid("mll")
+  table.set_cost(0, StepCost { down: 3 })
+  expect table.repair().changes.map(change => change.cell) == [1, 2]
+}
+
+test "a tie goes to the fewest steps, and then to the more severe grades" {
+  expect grid("mll", StepCost { up: 1, down: 2 }).repair().changes
+    == [Change { cell: 0, from: 1, to: 0 }]
+  expect grid("hl").repair().table == grid("hh")
+}
+
+test "the other cells give way to a locked one" {
+  expect grid("Hll").repair().table == grid("Hhh")
+  expect grid("hMl").repair().table == grid("mMm")
+}
+
+test "blanks stay blank, and don't hide what's on either side" {
+  expect grid("m./.L").repair().table == grid("l./.L")
+  expect grid("..").repair().table == grid("..")
+}
+
+test "a consistent table comes back untouched, even if changes are free" {
+  table = grid("l.m/lMh", StepCost { up: each(0, 1), down: each(0, 1) })
+  repair = table.repair()
+  expect repair.table == table and repair.changes == [] and repair.cost == 0
+}
+
+test "two locked cells that contradict each other are the obstacle" {
+  expect grid("Hl./lmM").repair() fails Obstacle {
+    violation: Violation { better: 0, worse: 5 },
+    description: "r0/c0 (high) is a better input than r1/c2 (medium)",
+  }
+}
+
+test "locked cells that can't be compared are no obstacle" {
+  expect grid("hH/Ll").repair().table == grid("lH/Lh")
+}
+
+test "the largest costs add up exactly" {
+  most = u32.max_value()
+  cells: List<Text> = List.filled_by(10, cell => if cell < 4 { "g999" } else { "g0" })
+  table = Table.new([numbered_axis("a", 10)], numbered("g", 1000), cells, StepCost {
+    up: most,
+    down: most,
+  })
+
+  expect table.repair().cost == i128(most) * 4 * 999
+}
+
+test "the repair is the best of all that the model can list" (seed: u64) {
+  (max_cells, max_grades) = each((9, 3), (6, 5), (3, 18))
+  model = random_model(seed, max_cells, max_grades)
+  rivals = model.all_repairs()
+  repair = model.table.repair() catch obstacle {
+    expect rivals.is_empty()
+    expect model.violations(model.locked_grades())
+      .has((obstacle.violation.better, obstacle.violation.worse))
+    return
+  }
+
+  grades = repair.table.cells.map(cell => cell.grade)
+  price = model.price(grades)
+  expect rivals.has(grades) and repair.cost == price.0
+  for rival in rivals {
+    expect price <= model.price(rival)
+    if price == model.price(rival) {
+      expect every cell in 0..grades.size { (grades[cell] else 0) >= (rival[cell] else 0) }
+    }
+  }
+
+  var replayed = model.table
+  for change in repair.changes {
+    expect replayed.cells[change.cell].grade == change.from and change.to != change.from
+    replayed.set_grade(change.cell, change.to)
+  }
+
+  expect replayed == repair.table
+}
