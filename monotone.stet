@@ -176,7 +176,14 @@ pub fn Table.is_consistent(self) -> Bool {
 
 // Every pair of cells in which the better input has the more severe grade, whether or not they're
 // neighbors. They're sorted by the better cell, and then by the worse one.
-pub fn Table.violations(self) -> List<Violation> { violations.find_all(@order, @graded_ranges()) }
+pub fn Table.violations(self) -> List<Violation> {
+  // The repair with the fewest steps, whatever the costs and locks, leaves few cells to search
+  // from.
+  goals = @cells.map(cell => goal_for(cell, scale: 0))
+  unpinned = List.filled(@cells.size, range_for(none, @grades.size))
+  trend = cheapest.grades_for(@order, goals, unpinned, @grades.size)
+  violations.find_all(@order, @graded_ranges(), trend)
+}
 
 // The range of each blank cell, in the order of the cells. Each range supposes that the other
 // blanks stay blank, so ask again after you fill one.

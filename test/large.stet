@@ -1,0 +1,40 @@
+// Runs a table of 250,000 cells through each call. A method that's quadratic in the number of cells
+// wouldn't finish.
+import monotone { Axis, Table }
+
+const side = 500
+
+fn numerals(count: Size) -> List<Text> { List.filled_by(count, number => "{number}") }
+
+fn check(is_right: Bool, what: Str) {
+  if not is_right { panic("expected {what}") }
+}
+
+fn main() {
+  // The grade is the row plus the column, so the table starts out consistent.
+  axes = [Axis.ordered("row", numerals(side)), Axis.ordered("column", numerals(side))]
+  cells = List.filled_by(side * side, cell => "{cell / side + cell % side}")
+  sound = Table.new(axes, numerals(2 * side - 1), cells)
+  check(sound.repair().table == sound, "the consistent table to be untouched")
+
+  // Swap the grades of the best and worst corners, and blank a cell in the middle.
+  (last, top, middle) = (side * side - 1, 2 * side - 2, 100 * side + 100)
+  var table = sound
+  table.set_grade(0, top)
+  table.set_grade(last, 0)
+  table.set_grade(middle, none)
+
+  // Each corner contradicts the other, and every graded cell between them.
+  check(table.violations().size == 1 + 2 * (side * side - 3), "every violation to be listed")
+
+  repair = table.repair()
+  check(repair.changes.map(change => change.cell) == [0, last], "only the corners to change")
+  check(repair.cost == 2 * (top - 1), "each corner to move to its neighbors' grade")
+
+  blanks = repair.table.blank_ranges().map(blank => (blank.cell, blank.lowest, blank.highest))
+  check(blanks == [(middle, 199, 201)], "the blank to lie between its neighbors")
+
+  // A lock on the worst corner drags every other cell down to the mildest grade.
+  table.lock(last)
+  check(table.repair().changes.size == side * side - 2, "every other graded cell to change")
+}
