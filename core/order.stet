@@ -1,5 +1,7 @@
 // A partial order on the numbers `0..size`, which stand for an axis's levels or a table's cells.
 
+part proofs/order
+
 // Says that `better` comes before `worse`.
 pub data Link { better: Size, worse: Size }
 
@@ -8,17 +10,37 @@ pub data Link { better: Size, worse: Size }
 // The constructors list the links so that one pass over them carries a value as far as it can go.
 // Only speed depends on that.
 pub type Order { pub readonly size: Size, pub readonly links: List<Link> }
+  claim every link in @links { link.better < @size and link.worse < @size }
 
 // Each number comes before the next.
 pub fn Order.chain(size: Size) -> Order {
+  claim result.size == size
+  claim every a in 0..size {
+    every b in 0..size { result.leads(a, b) == (a <= b) }
+  }
+
   var links = List<Link>()
-  for worse in 1..size { links.push(Link { better: worse - 1, worse }) }
-  Order { size, links }
+  for worse in 1..size {
+    invariant links.size == worse - 1
+    invariant every at, link in links { link.better == at and link.worse == at + 1 }
+
+    links.push(Link { better: worse - 1, worse })
+  }
+
+  order = Order { size, links }
+  prove every a in 0..size {
+    every b in 0..size { order.leads(a, b) == (a <= b) }
+  } by {
+    chain_leads(order, a, b)
+  }
+
+  order
 }
 
 // For speed, list the links into each number before the links out of it.
 pub fn Order.of_links(size: Size, take links: List<Link>) -> Order {
   require links.all(link => link.better < size and link.worse < size)
+  claim result.size == size and result.links == old links
 
   Order { size, links }
 }
@@ -26,32 +48,132 @@ pub fn Order.of_links(size: Size, take links: List<Link>) -> Order {
 // The order on pairs, in which both halves have to agree. A row from this order and a column from
 // the other have the number `row * columns.size + column`.
 pub fn Order.times(self, columns: Order) -> Order {
+  claim result.size == @size * columns.size
+  claim every a in 0..result.size {
+    every b in 0..result.size { result.leads(a, b) == both_lead(self, columns, a, b) }
+  }
+
   width = columns.size
+  links = links_in_columns(self, width) + links_in_rows(@size, columns)
+  product = Order { size: @size * width, links }
+  prove every a in 0..product.size {
+    every b in 0..product.size { product.leads(a, b) == both_lead(self, columns, a, b) }
+  } by {
+    product_leads(self, columns, product, a, b)
+  }
+
+  product
+}
+
+// Repeats the links between rows in each column.
+fn links_in_columns(rows: Order, width: Size) -> List<Link> {
+  claim every link in result { is_column_step(rows, width, link.better, link.worse) }
+  claim every link in rows.links { is_in_columns(result, link, width, width) }
+
   var links = List<Link>()
-  for link in @links {
+  for done, link in rows.links {
+    invariant every made in links { is_column_step(rows, width, made.better, made.worse) }
+    invariant every at in 0..done { is_in_columns(links, rows.links[at], width, width) }
+
     for column in 0..width {
+      invariant every made in links { is_column_step(rows, width, made.better, made.worse) }
+      invariant every at in 0..done { is_in_columns(links, rows.links[at], width, width) }
+      invariant is_in_columns(links, link, width, column)
+
+      proof halves(link.better, column, width)
+      proof halves(link.worse, column, width)
       links.push(Link { better: link.better * width + column, worse: link.worse * width + column })
     }
   }
 
-  for row in 0..@size {
-    for link in columns.links {
+  links
+}
+
+// Repeats the links between columns in each row.
+fn links_in_rows(height: Size, columns: Order) -> List<Link> {
+  claim every link in result { is_row_step(height, columns, link.better, link.worse) }
+  claim every row in 0..height { is_in_row(result, columns.links, columns.size, row) }
+
+  width = columns.size
+  var links = List<Link>()
+  for row in 0..height {
+    invariant every made in links { is_row_step(height, columns, made.better, made.worse) }
+    invariant every at in 0..row { is_in_row(links, columns.links, width, at) }
+
+    for done, link in columns.links {
+      invariant every made in links { is_row_step(height, columns, made.better, made.worse) }
+      invariant every at in 0..row { is_in_row(links, columns.links, width, at) }
+      invariant is_in_row(links, columns.links[..done], width, row)
+
+      proof halves(row, link.better, width)
+      proof halves(row, link.worse, width)
       links.push(Link { better: row * width + link.better, worse: row * width + link.worse })
     }
   }
 
-  Order { size: @size * width, links }
+  links
 }
 
 // The same order, upside down.
 pub fn Order.reversed(self) -> Order {
+  claim result.size == @size
+  claim every a in 0..@size {
+    every b in 0..@size { result.leads(a, b) == @leads(b, a) }
+  }
+
   links = @links.reversed().map(link => Link { better: link.worse, worse: link.better })
-  Order { size: @size, links }
+  reversal = Order { size: @size, links }
+  prove every a in 0..@size {
+    every b in 0..@size { reversal.leads(a, b) == @leads(b, a) }
+  } by {
+    if reversal.leads(a, b) { reversal_leads(reversal, self, a, b) }
+    if @leads(b, a) { reversal_leads(self, reversal, b, a) }
+  }
+
+  reversal
 }
 
 // For each number, those that a single link leads to.
 pub fn Order.successors(self) -> List<List<Size>> {
+  claim result.size == @size
+  claim every link in @links { result[link.better].has(link.worse) }
+  claim every from in 0..@size {
+    every to in result[from] { @has_link(from, to) }
+  }
+
   var successors = List.filled(@size, List<Size>())
   for link in @links { successors[link.better].push(link.worse) }
   successors
+}
+
+// The claims are written in terms of these definitions.
+
+pub spec data Steps { count: Int }
+
+// Whether `from` is `to` or comes before it.
+pub spec fn Order.leads(self, from: Int, to: Int) -> Bool {
+  opaque
+  any steps: Steps { @leads_within(from, to, steps.count) }
+}
+
+pub spec fn Order.leads_within(self, from: Int, to: Int, steps: Int) -> Bool {
+  decreases max(steps, 0)
+
+  from == to
+    or (steps > 0 and any link in @links {
+      link.worse == to and @leads_within(from, link.better, steps - 1)
+    })
+}
+
+pub spec fn Order.has_link(self, from: Int, to: Int) -> Bool { is_linked(@links, from, to) }
+
+pub spec fn is_linked(links: [Link], from: Int, to: Int) -> Bool {
+  any link in links { link.better == from and link.worse == to }
+}
+
+// Whether one pair comes before another, or is the same, in both of its halves.
+pub spec fn both_lead(rows: Order, columns: Order, a: Int, b: Int) -> Bool {
+  columns.size > 0
+    and rows.leads(a / columns.size, b / columns.size)
+    and columns.leads(a % columns.size, b % columns.size)
 }
