@@ -10,11 +10,22 @@ pub type Axis {
   internal readonly order: Order,
   positions: Map<Text, Size>,
 }
+  claim @order.size == @levels.size and @levels.size > 0
+  claim every level, position in @positions {
+    position < @levels.size and @levels[position] == level
+  }
 
 Axis is Equal
 
 // An axis whose levels are listed from the best input to the worst.
 pub fn Axis.ordered(name: Str, levels: [Text]) -> Axis fails InputError {
+  claim if succeeds { result.levels == levels }
+  claim if succeeds {
+    every a in 0..levels.size {
+      every b in 0..levels.size { result.is_no_worse(a, b) == (a <= b) }
+    }
+  }
+
   if levels.is_empty() { fail :no_levels(name) }
   if names.first_repeat(levels) is some(level) { fail :repeated_level(name, level) }
   Axis { name, levels, order: Order.chain(levels.size), positions: names.positions_of(levels) }
@@ -56,3 +67,6 @@ fn Axis.ranks_under(self, links: [Link]) -> List<Size> fails InputError {
   for rank, level in worst_first.reversed() { ranks[level] = rank }
   ranks
 }
+
+// Whether level `a` is `b` or a better one.
+pub spec fn Axis.is_no_worse(self, a: Int, b: Int) -> Bool { @order.leads(a, b) }

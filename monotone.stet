@@ -7,12 +7,12 @@
 
 pub module
 
-part repair
+part meaning, proofs/monotone, repair
 
 import ./axis as axis_module
 import ./core/cheapest { Goal }
-import ./core/limits { Range }
-import ./core/order { Order }
+import ./core/limits { Range, has_no_clash, is_clash, is_tightened }
+import ./core/order { Order, both_lead }
 import ./core/violations
 import ./input_error
 import ./names
@@ -33,6 +33,9 @@ pub type Table {
   pub readonly cells: List<Cell>,
   order: Order,
 }
+  claim @grades.size > 0
+    and every cell in @cells { cell.grade is not some(grade) or grade < @grades.size }
+  claim @order.size == @cells.size and is_order_of(@axes, @order)
 
 Table is Equal
 
@@ -78,14 +81,30 @@ pub fn Table.new(
 
 // Returns none if the count doesn't fit in an Int.
 fn cell_count(axes: [Axis]) -> Int? {
+  claim if result is some(count) { count == size_of(axes) }
+
   var count = 1
-  for axis in axes { count = try count.checked_mul(axis.levels.size) }
+  for done, axis in axes {
+    invariant count == size_of(axes[..done])
+
+    count = try count.checked_mul(axis.levels.size)
+  }
+
   count
 }
 
 fn order_of(axes: [Axis]) -> Order {
+  claim is_order_of(axes, result)
+
   var order = Order.chain(1)
-  for axis in axes { order = order.times(axis.order) }
+  for done, axis in axes {
+    invariant is_order_of(axes[..done], order)
+
+    spec rows = order
+    order = order.times(axis.order)
+    proof one_more_axis(axes[..done + 1], rows, order)
+  }
+
   order
 }
 
@@ -170,6 +189,9 @@ pub fn Table.unlock(edit self, cell: Size) {
 
 // Whether no better input gets a more severe grade.
 pub fn Table.is_consistent(self) -> Bool {
+  claim result == @is_sound(@grading())
+
+  proof clashes_are_violations(self, @grading(), @graded_ranges())
   _ = limits.tighten(@order, @graded_ranges()) catch _ { return false }
   true
 }
@@ -188,13 +210,38 @@ pub fn Table.violations(self) -> List<Violation> {
 // The range of each blank cell, in the order of the cells. Each range supposes that the other
 // blanks stay blank, so ask again after you fill one.
 pub fn Table.blank_ranges(self) -> List<BlankRange> fails Inconsistent {
+  claim succeeds == @is_sound(@grading())
+  claim if fails problem {
+    @violates(@grading(), problem.violation.better, problem.violation.worse)
+  }
+
+  claim if succeeds {
+    result.map(blank => Int(blank.cell))
+      == range_list(0, @cells.size).filter(cell => @cells[cell].grade is none)
+  }
+
+  claim if succeeds {
+    every blank in result { @is_exact(blank) }
+  }
+
+  proof clashes_are_violations(self, @grading(), @graded_ranges())
   ranges = limits.tighten(@order, @graded_ranges()) catch violation {
     fail Inconsistent { violation, description: @explain(violation) }
   }
 
   var blanks = List<BlankRange>()
   for cell, range in ranges {
+    invariant blanks.map(blank => Int(blank.cell))
+      == range_list(0, cell).filter(at => @cells[at].grade is none)
+    invariant every blank in blanks { @is_exact(blank) }
+
     if @cells[cell].grade is none {
+      prove every grade in 0..@grades.size {
+        @is_sound(@grading().with_item_at(cell, grade)) == (range.low <= grade <= range.high)
+      } by {
+        tight_range_is_exact(self, @graded_ranges(), cell, range, grade)
+      }
+
       blanks.push(BlankRange { cell, lowest: range.low, highest: range.high })
     }
   }
@@ -204,6 +251,8 @@ pub fn Table.blank_ranges(self) -> List<BlankRange> fails Inconsistent {
 
 // Pins every graded cell to its grade.
 fn Table.graded_ranges(self) -> List<Range> {
+  claim @pins(@grading(), result)
+
   @cells.map(cell => range_for(cell.grade, @grades.size))
 }
 

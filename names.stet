@@ -2,6 +2,8 @@
 
 // Maps each name to its position. If a name is repeated, the last position wins.
 pub fn positions_of(names: [Text]) -> Map<Text, Size> {
+  claim every name, position in result { position < names.size and names[position] == name }
+
   var positions = Map<Text, Size>()
   for position, name in names { positions[name] = position }
   positions

@@ -171,6 +171,11 @@ pub spec fn is_linked(links: [Link], from: Int, to: Int) -> Bool {
   any link in links { link.better == from and link.worse == to }
 }
 
+// Whether each number has a value, and no link leads to a lower one.
+pub spec fn Order.is_rising(self, values: [Int]) -> Bool {
+  values.size == @size and every link in @links { values[link.better] <= values[link.worse] }
+}
+
 // Whether one pair comes before another, or is the same, in both of its halves.
 pub spec fn both_lead(rows: Order, columns: Order, a: Int, b: Int) -> Bool {
   columns.size > 0

@@ -80,6 +80,14 @@ pub proof fn leads_on(order: Order, from: Int, via: Int, to: Int) {
   follow(order, via, to, at => order.leads(from, at))
 }
 
+pub proof fn rises_along(order: Order, values: [Int], from: Int, to: Int) {
+  require order.is_rising(values), 0 <= from < order.size, order.leads(from, to)
+  claim 0 <= to < order.size and values[from] <= values[to]
+
+  start = values[from]
+  follow(order, from, to, at => 0 <= at < values.size and start <= values[at])
+}
+
 proof fn chain_leads(chain: Order, a: Int, b: Int) {
   require 0 <= a < chain.size, 0 <= b < chain.size, chain.links.size == chain.size - 1
   require every at, link in chain.links { link.better == at and link.worse == at + 1 }

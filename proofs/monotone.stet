@@ -1,0 +1,82 @@
+// Lemmas that tie a table's axes and grades to the orders and ranges in core/.
+part of monotone
+
+spec fn size_of(axes: [Axis]) -> Int {
+  claim result > 0
+
+  last = axes.last() else return 1
+  size_of(axes[..axes.size - 1]) * last.levels.size
+}
+
+// Whether an order's paths connect just the cells that the axes can compare.
+spec fn is_order_of(axes: [Axis], order: Order) -> Bool {
+  order.size == size_of(axes) and every a in 0..order.size {
+    every b in 0..order.size { order.leads(a, b) == is_no_worse(axes, a, b) }
+  }
+}
+
+proof fn one_more_axis(axes: [Axis], rows: Order, product: Order) {
+  require axes.size > 0, is_order_of(axes[..axes.size - 1], rows)
+  require product.size == rows.size * axes[axes.size - 1].order.size
+  require every a in 0..product.size {
+    every b in 0..product.size {
+      product.leads(a, b) == both_lead(rows, axes[axes.size - 1].order, a, b)
+    }
+  }
+
+  claim is_order_of(axes, product)
+
+  width = axes[axes.size - 1].levels.size
+  prove every a in 0..product.size {
+    every b in 0..product.size { product.leads(a, b) == is_no_worse(axes, a, b) }
+  } by {
+    prove 0 <= a / width < rows.size and 0 <= b / width < rows.size
+  }
+}
+
+// Whether the ranges pin each cell to its grade in a grading, and leave its blanks free.
+spec fn Table.pins(self, grading: [Size?], ranges: [Range]) -> Bool {
+  grading.size == @cells.size and ranges.size == @cells.size and every cell, range in ranges {
+    if grading[cell] is some(grade) {
+      range.low == grade and range.high == grade and grade < @grades.size
+    } else {
+      range.low == 0 and range.high == @grades.size - 1
+    }
+  }
+}
+
+proof fn clashes_are_violations(table: Table, grading: [Size?], ranges: [Range]) {
+  require table.pins(grading, ranges)
+  claim every better in 0..ranges.size {
+    every worse in 0..ranges.size {
+      is_clash(table.order, ranges, better, worse) == table.violates(grading, better, worse)
+    }
+  }
+
+  claim has_no_clash(table.order, ranges) == table.is_sound(grading)
+}
+
+proof fn tight_range_is_exact(table: Table, ranges: [Range], cell: Int, tight: Range, grade: Size) {
+  require table.pins(table.grading(), ranges), table.is_sound(table.grading())
+  require 0 <= cell < ranges.size, table.cells[cell].grade is none, grade < table.grades.size
+  require is_tightened(table.order, ranges, cell, tight)
+  claim table.is_sound(table.grading().with_item_at(cell, grade))
+    == (tight.low <= grade <= tight.high)
+
+  filled = table.grading().with_item_at(cell, grade)
+  prove every other, range in ranges {
+    if table.order.leads(other, cell) and range.low > grade { table.violates(filled, other, cell) }
+  }
+
+  prove every other, range in ranges {
+    if table.order.leads(cell, other) and range.high < grade { table.violates(filled, cell, other) }
+  }
+
+  prove if tight.low <= grade <= tight.high {
+    every better in 0..ranges.size {
+      every worse in 0..ranges.size {
+        table.violates(filled, better, worse) == table.violates(table.grading(), better, worse)
+      }
+    }
+  }
+}
