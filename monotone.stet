@@ -199,6 +199,14 @@ pub fn Table.is_consistent(self) -> Bool {
 // Every pair of cells in which the better input has the more severe grade, whether or not they're
 // neighbors. They're sorted by the better cell, and then by the worse one.
 pub fn Table.violations(self) -> List<Violation> {
+  claim every pair: Violation {
+    result.has(pair) == @violates(@grading(), pair.better, pair.worse)
+  }
+
+  claim every at in 1..result.size { result[at - 1] < result[at] }
+
+  proof clashes_are_violations(self, @grading(), @graded_ranges())
+
   // The repair with the fewest steps, whatever the costs and locks, leaves few cells to search
   // from.
   goals = @cells.map(cell => goal_for(cell, scale: 0))

@@ -135,11 +135,7 @@ pub fn Order.reversed(self) -> Order {
 
 // For each number, those that a single link leads to.
 pub fn Order.successors(self) -> List<List<Size>> {
-  claim result.size == @size
-  claim every link in @links { result[link.better].has(link.worse) }
-  claim every from in 0..@size {
-    every to in result[from] { @has_link(from, to) }
-  }
+  claim @has_successors(result)
 
   var successors = List.filled(@size, List<Size>())
   for link in @links { successors[link.better].push(link.worse) }
@@ -169,6 +165,14 @@ pub spec fn Order.has_link(self, from: Int, to: Int) -> Bool { is_linked(@links,
 
 pub spec fn is_linked(links: [Link], from: Int, to: Int) -> Bool {
   any link in links { link.better == from and link.worse == to }
+}
+
+pub spec fn Order.has_successors(self, successors: [List<Size>]) -> Bool {
+  successors.size == @size
+    and (every link in @links { successors[link.better].has(link.worse) })
+    and every from in 0..@size {
+      every to in successors[from] { @has_link(from, to) }
+    }
 }
 
 // Whether each number has a value, and no link leads to a lower one.
