@@ -37,3 +37,61 @@ pub spec fn Table.is_exact(self, blank: BlankRange) -> Bool {
       == (blank.lowest <= grade <= blank.highest)
   }
 }
+
+// The grading with just the locked cells filled in.
+pub spec fn Table.locked_grading(self) -> [Size?] {
+  @cells.map(cell => if cell.is_locked { cell.grade } else { none })
+}
+
+// Whether a grading has no violations, keeps the locked cells, and has the same blanks.
+pub spec fn Table.is_repair(self, grading: [Size?]) -> Bool {
+  grading.size == @cells.size and @is_sound(grading) and every at, cell in @cells {
+    (grading[at] is none) == (cell.grade is none)
+      and (grading[at] is not some(grade) or grade < @grades.size)
+      and (not cell.is_locked or grading[at] == cell.grade)
+  }
+}
+
+// Whether a grading is cheaper than its rival, or else is as cheap and takes no more steps.
+pub spec fn Table.is_no_dearer(self, grading: [Size?], rival: [Size?]) -> Bool {
+  @cost_of(grading) < @cost_of(rival)
+    or (@cost_of(grading) == @cost_of(rival) and @steps_to(grading) <= @steps_to(rival))
+}
+
+// What it costs to change to a grading.
+pub spec fn Table.cost_of(self, grading: [Size?]) -> Int {
+  range_list(0, @cells.size).sum(at => @cell_cost(grading, at))
+}
+
+// How many steps it takes to change to a grading.
+pub spec fn Table.steps_to(self, grading: [Size?]) -> Int {
+  range_list(0, @cells.size).sum(at => max(@rise(grading, at), -@rise(grading, at)))
+}
+
+pub spec fn Table.cell_cost(self, grading: [Size?], at: Int) -> Int {
+  cell = @cells.get(at) else return 0
+  rise = @rise(grading, at)
+  if rise > 0 { rise * cell.cost.up } else { -rise * cell.cost.down }
+}
+
+// How many grades more severe a cell is in a grading than in the table.
+pub spec fn Table.rise(self, grading: [Size?], at: Int) -> Int {
+  if 0 <= at < @cells.size
+      and at < grading.size
+      and @cells[at].grade is some(from)
+      and grading[at] is some(to) {
+    to - from
+  } else {
+    0
+  }
+}
+
+// Whether two tables differ in nothing but the grades of their cells.
+pub spec fn Table.is_regrading_of(self, other: Table) -> Bool {
+  identical(@axes, other.axes)
+    and @grades == other.grades
+    and @cells.size == other.cells.size
+    and every at, cell in @cells {
+      cell.is_locked == other.cells[at].is_locked and cell.cost == other.cells[at].cost
+    }
+}

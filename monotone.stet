@@ -7,12 +7,13 @@
 
 pub module
 
-part meaning, proofs/monotone, repair
+part meaning, proofs/monotone, proofs/repair, repair
 
 import ./axis as axis_module
-import ./core/cheapest { Goal }
+import ./core/cheapest { Goal, cell_cost, is_within, total_cost }
+import ./core/cut { Numbers }
 import ./core/limits { Range, has_no_clash, is_clash, is_tightened }
-import ./core/order { Order, both_lead }
+import ./core/order { Order, both_lead, leads_on, link_leads, rises_along }
 import ./core/violations
 import ./input_error
 import ./names

@@ -16,6 +16,44 @@ Obstacle is Shown {
 // The cheapest way to make the table consistent without changing a locked cell. Blanks stay blank.
 // Of several cheapest repairs it takes the fewest steps, and then the most severe grades.
 pub fn Table.repair(self) -> Repair fails Obstacle {
+  // It fails just when two locked cells contradict each other. It names them, and no repair exists.
+  claim succeeds == @is_sound(@locked_grading())
+  claim if fails obstacle {
+    @violates(@locked_grading(), obstacle.violation.better, obstacle.violation.worse)
+  }
+
+  claim if fails {
+    every rival: List<Size?> { not @is_repair(rival) }
+  }
+
+  // The repaired table has no violations, and its locked cells and blanks are as they were.
+  claim if succeeds {
+    result.table.is_regrading_of(self) and @is_repair(result.table.grading())
+  }
+
+  claim if succeeds { result.table.is_sound(result.table.grading()) }
+
+  // The cost is the true one. No repair is cheaper, and none that's as cheap takes fewer steps.
+  claim if succeeds { result.cost == @cost_of(result.table.grading()) }
+  claim if succeeds {
+    every rival: List<Size?> {
+      if @is_repair(rival) { @is_no_dearer(result.table.grading(), rival) }
+    }
+  }
+
+  // A consistent table comes back untouched.
+  claim if @is_sound(@grading()) {
+    succeeds and identical(result.table, self) and result.cost == 0
+  }
+
+  proof clashes_are_violations(self, @locked_grading(), @locked_ranges())
+  prove every rival: List<Size?> {
+    if @is_repair(rival) { @is_sound(@locked_grading()) }
+  } by {
+    repair_clears_the_locks(self, rival)
+  }
+
+  proof if @is_sound(@grading()) { repair_clears_the_locks(self, @grading()) }
   ranges = limits.tighten(@order, @locked_ranges()) catch violation {
     fail Obstacle { violation, description: @explain(violation) }
   }
@@ -23,25 +61,61 @@ pub fn Table.repair(self) -> Repair fails Obstacle {
   // This is more than the steps in any repair.
   scale = i128(@cells.size) * @grades.size
   goals = @cells.map(cell => goal_for(cell, scale))
-  @regraded(cheapest.grades_for(@order, goals, ranges, @grades.size))
+  spec tight = ranges
+  prove @are_lock_limits(tight) and @are_goals(goals, scale)
+  grades = cheapest.grades_for(@order, goals, ranges, @grades.size)
+  repair = @regraded(grades)
+
+  spec grading = repair.table.grading()
+  proof rising_grades_are_a_repair(self, tight, grades, grading)
+  prove every rival: List<Size?> {
+    if @is_repair(rival) { @is_no_dearer(grading, rival) }
+  } by {
+    beats_rival(self, tight, goals, scale, grades, grading, rival)
+  }
+
+  proof if @is_sound(@grading()) {
+    prove @is_repair(@grading())
+    no_dearer_than_nothing(self, grading)
+    prove repair.table.cells == @cells
+  }
+
+  repair
 }
 
 // Pins every locked cell to its grade.
 fn Table.locked_ranges(self) -> List<Range> {
+  claim @pins(@locked_grading(), result)
+
   @cells.map(cell => range_for(if cell.is_locked { cell.grade } else { none }, @grades.size))
 }
 
 // Scaling the costs and adding 1 makes the number of steps break ties. Without that, a cell that's
 // free to change might be changed for no reason. A blank passes limits on, and costs nothing.
 fn goal_for(cell: Cell, scale: i128) -> Goal {
+  require scale >= 0
+
   grade = cell.grade else return Goal { grade: 0, up: 0, down: 0 }
   Goal { grade, up: scale * cell.cost.up + 1, down: scale * cell.cost.down + 1 }
 }
 
 // Gives these grades to the cells that aren't blank.
 fn Table.regraded(self, grades: [Int]) -> Repair {
+  proved require grades.size == @cells.size and every grade in grades { 0 <= grade < @grades.size }
+  claim identical(result.table.order, @order)
+  claim result.table.is_regrading_of(self) and @agrees(grades, result.table.grading())
+  claim result.cost == @cost_of(result.table.grading())
+
+  spec grading = @grading_from(grades)
   var cells = copy @cells, changes = List<Change>(), cost: i128 = 0
   for cell, to in grades {
+    invariant cells.size == @cells.size
+    invariant every at, was in @cells {
+      cells[at] == if at < cell { Cell { ..was, grade: grading[at] } } else { was }
+    }
+
+    invariant cost == range_list(0, cell).sum(at => @cell_cost(grading, at))
+
     if @cells[cell].grade is some(from) and from != to {
       cells[cell].grade = to
       changes.push(Change { cell, from, to })
@@ -49,6 +123,7 @@ fn Table.regraded(self, grades: [Int]) -> Repair {
     }
   }
 
+  prove cells.map(cell => cell.grade) == grading
   Repair { table: Table { ..self, cells }, changes, cost }
 }
 
