@@ -11,6 +11,9 @@ pub type Axis {
   positions: Map<Text, Size>,
 }
   claim @order.size == @levels.size and @levels.size > 0
+  claim every a in 0..@levels.size {
+    every b in 0..a { @levels[a] != @levels[b] }
+  }
   claim every level, position in @positions {
     position < @levels.size and @levels[position] == level
   }
@@ -35,8 +38,24 @@ pub fn Axis.ordered(name: Str, levels: [Text]) -> Axis fails InputError {
 // one, and whatever follows from the pairs counts too. The levels can be listed in any order.
 pub fn Axis.partly_ordered(name: Str, levels: [Text], pairs: [(Text, Text)]) -> Axis
     fails InputError {
+  claim if succeeds { result.levels == levels }
+  claim if succeeds {
+    every a in 0..levels.size {
+      every b in 0..levels.size {
+        result.is_paired(a, b) == (a != b and pairs.has((levels[a], levels[b])))
+      }
+    }
+  }
+
   var axis = Axis.ordered(name, levels), links = List<Link>()
-  for (better, worse) in pairs {
+  for done, (better, worse) in pairs {
+    invariant links.size == done
+    invariant every at, link in links {
+      link.better < levels.size
+        and link.worse < levels.size
+        and pairs[at] == (levels[link.better], levels[link.worse])
+    }
+
     links.push(Link { better: axis.position_of(better), worse: axis.position_of(worse) })
   }
 
@@ -50,6 +69,8 @@ pub fn Axis.partly_ordered(name: Str, levels: [Text], pairs: [(Text, Text)]) -> 
 
 // Where a level is in `levels`.
 pub fn Axis.position_of(self, level: Str) -> Size fails InputError {
+  claim if succeeds { result < @levels.size and @levels[result] == level }
+
   @positions.get(level) else fail :unknown_level(@name, level)
 }
 
@@ -68,5 +89,8 @@ fn Axis.ranks_under(self, links: [Link]) -> List<Size> fails InputError {
   ranks
 }
 
-// Whether level `a` is `b` or a better one.
+// Whether level `a` is directly before `b`.
+pub spec fn Axis.is_paired(self, a: Int, b: Int) -> Bool { @order.has_link(a, b) }
+
+// Whether level `a` is `b`, or a run of such pairs leads from it to `b`.
 pub spec fn Axis.is_no_worse(self, a: Int, b: Int) -> Bool { @order.leads(a, b) }

@@ -5,6 +5,26 @@ part of monotone
 
 pub spec fn Table.grading(self) -> [Size?] { @cells.map(cell => cell.grade) }
 
+// Whether a new cell has the grade with this name, or is blank and has no name.
+pub spec fn is_read_from(name: Str, grades: [Text], cost: StepCost, cell: Cell) -> Bool {
+  not cell.is_locked
+    and cell.cost == cost
+    and if cell.grade is some(grade) {
+      grade < grades.size and grades[grade] == name
+    } else {
+      name == ""
+    }
+}
+
+// Whether a cell has these levels, when cells are numbered row by row.
+pub spec fn has_levels(axes: [Axis], cell: Int, levels: [Text]) -> Bool {
+  if levels.size != axes.size or cell < 0 { return false }
+  last = axes.last() else return true
+  (width, rest) = (last.levels.size, axes.size - 1)
+  last.levels[cell % width] == levels[rest]
+    and has_levels(axes[..rest], cell / width, levels[..rest])
+}
+
 // Whether cell `a` has an input that's at least as good as cell `b`'s, on every axis.
 pub spec fn is_no_worse(axes: [Axis], a: Int, b: Int) -> Bool {
   last = axes.last() else return true
@@ -84,6 +104,20 @@ pub spec fn Table.rise(self, grading: [Size?], at: Int) -> Int {
   } else {
     0
   }
+}
+
+// Whether the changes list the cells that differ in a grading, in order.
+pub spec fn Table.are_changes_to(self, grading: [Size?], changes: [Change]) -> Bool {
+  changes.map(change => Int(change.cell))
+      == range_list(0, @cells.size).filter(at => @rise(grading, at) != 0)
+    and every change in changes { @is_change_to(grading, change) }
+}
+
+pub spec fn Table.is_change_to(self, grading: [Size?], change: Change) -> Bool {
+  change.cell < @cells.size
+    and change.cell < grading.size
+    and @cells[change.cell].grade == change.from
+    and grading[change.cell] == change.to
 }
 
 // Whether two tables differ in nothing but the grades of their cells.

@@ -13,7 +13,7 @@ import ./axis as axis_module
 import ./core/cheapest { Goal, cell_cost, is_within, total_cost }
 import ./core/cut { Numbers }
 import ./core/limits { Range, has_no_clash, is_clash, is_tightened }
-import ./core/order { Order, both_lead, leads_on, link_leads, rises_along }
+import ./core/order { Order, both_lead, halves, leads_on, link_leads, rises_along }
 import ./core/violations
 import ./input_error
 import ./names
@@ -59,6 +59,15 @@ pub fn Table.new(
   cells: [Text],
   cost: StepCost = StepCost {},
 ) -> Table fails InputError {
+  claim if succeeds {
+    identical(result.axes, old axes) and result.grades == old grades
+  }
+
+  claim if succeeds {
+    result.cells.size == cells.size
+      and every at, cell in result.cells { is_read_from(cells[at], old grades, cost, cell) }
+  }
+
   if grades.is_empty() { fail :no_grades }
   if grades.has("") { fail :unnamed_grade }
   if names.first_repeat(grades) is some(grade) { fail :repeated_grade(grade) }
@@ -70,7 +79,10 @@ pub fn Table.new(
 
   numbers = names.positions_of(grades)
   var parsed = List<Cell>()
-  for name in cells {
+  for done, name in cells {
+    invariant parsed.size == done
+      and every at, cell in parsed { is_read_from(cells[at], grades, cost, cell) }
+
     grade = numbers.get(name)
     if grade is none and name != "" { fail :unknown_grade(name) }
     parsed.push(Cell { grade, is_locked: false, cost })
@@ -111,11 +123,17 @@ fn order_of(axes: [Axis]) -> Order {
 
 // The number of the cell that has these levels, one for each axis.
 pub fn Table.cell_at(self, levels: [Text]) -> Size fails InputError {
+  claim if succeeds { result < @cells.size and has_levels(@axes, result, levels) }
+
   if levels.size != @axes.size { fail :wrong_level_count(@axes.size, levels.size) }
 
   var cell: Size = 0
   for at, axis in @axes {
-    cell = cell * axis.levels.size + axis.position_of(levels[at])
+    invariant cell < size_of(@axes[..at]) and has_levels(@axes[..at], cell, levels[..at])
+
+    position = axis.position_of(levels[at])
+    proof halves(cell, position, axis.levels.size)
+    cell = cell * axis.levels.size + position
   }
 
   cell

@@ -10,8 +10,18 @@ pub fn positions_of(names: [Text]) -> Map<Text, Size> {
 }
 
 pub fn first_repeat(names: [Text]) -> Text? {
+  claim if result is none {
+    every a in 0..names.size {
+      every b in 0..a { names[a] != names[b] }
+    }
+  }
+
   var seen = Set<Str>()
-  for name in names {
+  for done, name in names {
+    invariant every a in 0..done {
+      seen.has(names[a]) and every b in 0..a { names[a] != names[b] }
+    }
+
     if not seen.add(name) { return name }
   }
 

@@ -32,6 +32,7 @@ pub fn Table.repair(self) -> Repair fails Obstacle {
   }
 
   claim if succeeds { result.table.is_sound(result.table.grading()) }
+  claim if succeeds { @are_changes_to(result.table.grading(), result.changes) }
 
   // The cost is the true one. No repair is cheaper, and none that's as cheap takes fewer steps.
   claim if succeeds { result.cost == @cost_of(result.table.grading()) }
@@ -43,7 +44,7 @@ pub fn Table.repair(self) -> Repair fails Obstacle {
 
   // A consistent table comes back untouched.
   claim if @is_sound(@grading()) {
-    succeeds and identical(result.table, self) and result.cost == 0
+    succeeds and identical(result.table, self) and result.cost == 0 and result.changes == []
   }
 
   proof clashes_are_violations(self, @locked_grading(), @locked_ranges())
@@ -105,6 +106,7 @@ fn Table.regraded(self, grades: [Int]) -> Repair {
   claim identical(result.table.order, @order)
   claim result.table.is_regrading_of(self) and @agrees(grades, result.table.grading())
   claim result.cost == @cost_of(result.table.grading())
+  claim @are_changes_to(result.table.grading(), result.changes)
 
   spec grading = @grading_from(grades)
   var cells = copy @cells, changes = List<Change>(), cost: i128 = 0
@@ -115,6 +117,9 @@ fn Table.regraded(self, grades: [Int]) -> Repair {
     }
 
     invariant cost == range_list(0, cell).sum(at => @cell_cost(grading, at))
+    invariant changes.map(change => Int(change.cell))
+      == range_list(0, cell).filter(at => @rise(grading, at) != 0)
+    invariant every change in changes { @is_change_to(grading, change) }
 
     if @cells[cell].grade is some(from) and from != to {
       cells[cell].grade = to
