@@ -13,7 +13,7 @@ import ./axis as axis_module
 import ./core/cheapest { Goal, cell_cost, is_within, total_cost }
 import ./core/cut { Numbers }
 import ./core/limits { Range, has_no_clash, is_clash, is_tightened }
-import ./core/order { Order, both_lead, halves, leads_on, link_leads, rises_along }
+import ./core/order { Order, leads_on, link_leads, rises_along }
 import ./core/violations
 import ./input_error
 import ./names
@@ -79,10 +79,7 @@ pub fn Table.new(
 
   numbers = names.positions_of(grades)
   var parsed = List<Cell>()
-  for done, name in cells {
-    invariant parsed.size == done
-      and every at, cell in parsed { is_read_from(cells[at], grades, cost, cell) }
-
+  for name in cells {
     grade = numbers.get(name)
     if grade is none and name != "" { fail :unknown_grade(name) }
     parsed.push(Cell { grade, is_locked: false, cost })
@@ -97,11 +94,7 @@ fn cell_count(axes: [Axis]) -> Int? {
   claim if result is some(count) { count == size_of(axes) }
 
   var count = 1
-  for done, axis in axes {
-    invariant count == size_of(axes[..done])
-
-    count = try count.checked_mul(axis.levels.size)
-  }
+  for axis in axes { count = try count.checked_mul(axis.levels.size) }
 
   count
 }
@@ -110,13 +103,7 @@ fn order_of(axes: [Axis]) -> Order {
   claim is_order_of(axes, result)
 
   var order = Order.chain(1)
-  for done, axis in axes {
-    invariant is_order_of(axes[..done], order)
-
-    spec rows = order
-    order = order.times(axis.order)
-    proof one_more_axis(axes[..done + 1], rows, order)
-  }
+  for axis in axes { order = order.times(axis.order) }
 
   order
 }
@@ -132,7 +119,6 @@ pub fn Table.cell_at(self, levels: [Text]) -> Size fails InputError {
     invariant cell < size_of(@axes[..at]) and has_levels(@axes[..at], cell, levels[..at])
 
     position = axis.position_of(levels[at])
-    proof halves(cell, position, axis.levels.size)
     cell = cell * axis.levels.size + position
   }
 
@@ -210,7 +196,6 @@ pub fn Table.unlock(edit self, cell: Size) {
 pub fn Table.is_consistent(self) -> Bool {
   claim result == @is_sound(@grading())
 
-  proof clashes_are_violations(self, @grading(), @graded_ranges())
   _ = limits.tighten(@order, @graded_ranges()) catch _ { return false }
   true
 }
@@ -223,8 +208,6 @@ pub fn Table.violations(self) -> List<Violation> {
   }
 
   claim every at in 1..result.size { result[at - 1] < result[at] }
-
-  proof clashes_are_violations(self, @grading(), @graded_ranges())
 
   // The repair with the fewest steps, whatever the costs and locks, leaves few cells to search
   // from.

@@ -17,11 +17,7 @@ pub fn first_repeat(names: [Text]) -> Text? {
   }
 
   var seen = Set<Str>()
-  for done, name in names {
-    invariant every a in 0..done {
-      seen.has(names[a]) and every b in 0..a { names[a] != names[b] }
-    }
-
+  for name in names {
     if not seen.add(name) { return name }
   }
 

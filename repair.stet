@@ -47,13 +47,6 @@ pub fn Table.repair(self) -> Repair fails Obstacle {
     succeeds and identical(result.table, self) and result.cost == 0 and result.changes == []
   }
 
-  proof clashes_are_violations(self, @locked_grading(), @locked_ranges())
-  prove every rival: List<Size?> {
-    if @is_repair(rival) { @is_sound(@locked_grading()) }
-  } by {
-    repair_clears_the_locks(self, rival)
-  }
-
   proof if @is_sound(@grading()) { repair_clears_the_locks(self, @grading()) }
   ranges = limits.tighten(@order, @locked_ranges()) catch violation {
     fail Obstacle { violation, description: @explain(violation) }

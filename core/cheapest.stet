@@ -1,8 +1,8 @@
 // Finds the consistent grades that cost the least, by a binary search on all cells at once.
 //
 // Whether a cell ends at or above some threshold is a yes-or-no choice, and a minimum cut makes
-// that choice for all cells together. Since a cell's cost never falls as it gets further from its
-// goal, some cheapest answer agrees with the cut. So each cut halves every cell's range, and a
+// that choice for all cells together. Since each cell's cost is convex in its grade, some cheapest
+// answer agrees with the cut. So each cut halves the grades that are left for every cell, and a
 // thousand grades take ten cuts.
 
 part proofs/cheapest
@@ -33,22 +33,18 @@ pub fn grades_for(
 
   // Each cell's range lies in a block of `width` grades, and blocks are either equal or apart.
   var block_starts = List.filled(order.size, 0), width = 1
-  while width < grade_count {
-    invariant is_power_of_two(width)
-
-    width *= 2
-  }
+  while width < grade_count { width *= 2 }
 
   while width > 1 {
     invariant is_power_of_two(width) and is_tight(order, ranges)
     invariant are_in_blocks(order, ranges, block_starts, width)
+
+    // This is why the answer is cheapest: no round gives up anything cheaper than what it keeps.
     invariant is_safe_narrowing(order, goals, old ranges, ranges)
 
     width /= 2
     thresholds = block_starts.map(start => start + width)
-    spec wider = ranges
     ranges = split_ranges(order, goals, ranges, thresholds)
-    proof narrowings_add_up(order, goals, old ranges, wider, ranges)
     block_starts = List.filled_by(order.size, cell => {
       if ranges[cell].low >= thresholds[cell] { thresholds[cell] } else { block_starts[cell] }
     })
@@ -75,17 +71,10 @@ fn split_ranges(order: Order, goals: [Goal], ranges: [Range], thresholds: [Int])
   claim is_tight(order, result) and is_safe_narrowing(order, goals, ranges, result)
   claim every cell, range in result { not straddles(range, thresholds[cell]) }
 
-  // Any other link holds whichever way the cut goes.
   links = order.links.filter(link => is_at_stake(link, ranges, thresholds))
-
   gains = List.filled_by(order.size, cell => gain_at(goals[cell], thresholds[cell]))
   is_upper = cut.best_upper_side(links, gains)
   halves = List.filled_by(order.size, cell => split(ranges[cell], thresholds[cell], is_upper[cell]))
-  prove every link in order.links {
-    if is_at_stake(link, ranges, thresholds) { is_upper[link.worse] or not is_upper[link.better] }
-  } by {
-    prove links.has(link) or not is_at_stake(link, ranges, thresholds)
-  }
 
   prove every rival: Numbers {
     if order.is_rising(rival.items) {
@@ -95,19 +84,15 @@ fn split_ranges(order: Order, goals: [Goal], ranges: [Range], thresholds: [Int])
   } by {
     (before, after) = (clamped(ranges, rival.items), clamped(halves, rival.items))
     shift = Numbers { items: differences(before, after) }
-    prove every link in links {
-      order.links.has(link) and is_at_stake(link, ranges, thresholds)
-    }
 
-    prove every link in links { before[link.better] <= before[link.worse] }
     prove is_shift(links, is_upper, shift.items)
-    prove weighted(gains, shift.items) >= 0
     moves_save_their_gains(goals, thresholds, gains, before, after)
   }
 
   halves
 }
 
+// Any other link holds whichever way the cut goes.
 fn is_at_stake(link: Link, ranges: [Range], thresholds: [Int]) -> Bool {
   threshold = thresholds[link.better]
   threshold == thresholds[link.worse]

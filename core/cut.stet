@@ -47,8 +47,6 @@ fn is_maximal(links: [Link], gains: [i128], found: Flow) -> Bool {
     } by {
       weighted_after_edit(before, between, link.better, shift.items)
       weighted_after_edit(between, excesses, link.worse, shift.items)
-      prove amount == 0 or shift.items[link.better] >= shift.items[link.worse]
-      prove amount * shift.items[link.better] >= amount * shift.items[link.worse]
     }
   }
 
@@ -130,6 +128,4 @@ proof fn weighted_signs_agree(weights: [i128], steps: [Int]) {
   }
 
   claim weighted(weights, steps) >= 0
-
-  prove every at in 0..steps.size { term(weights, steps, at) >= 0 }
 }

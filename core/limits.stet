@@ -22,16 +22,12 @@ pub fn tighten(order: Order, ranges: [Range]) -> List<Range> fails Violation {
 
   ceilings = ceiling_cells(order, ranges)
   for better, worse in ceilings {
-    invariant every cell in 0..better { ranges[cell].low <= ranges[ceilings[cell]].high }
-
     if ranges[better].low > ranges[worse].high { fail Violation { better, worse } }
   }
 
   floors = floor_cells(order, ranges)
-  prove has_no_clash(order, ranges)
   prove every cell in 0..order.size { ranges[floors[cell]].low <= ranges[ceilings[cell]].high } by {
     leads_on(order, floors[cell], cell, ceilings[cell])
-    prove not is_clash(order, ranges, floors[cell], ceilings[cell])
   }
 
   tight = List.filled_by(order.size, cell => {
@@ -43,8 +39,6 @@ pub fn tighten(order: Order, ranges: [Range]) -> List<Range> fails Violation {
       and tight[link.better].high <= tight[link.worse].high
   } by {
     link_leads(order, link.better, link.worse)
-    leads_on(order, floors[link.better], link.better, link.worse)
-    leads_on(order, link.better, link.worse, ceilings[link.worse])
   }
 
   tight
@@ -83,8 +77,6 @@ pub fn ceiling_cells(order: Order, ranges: [Range]) -> List<Size> {
 
     var is_settled = true
     for at, link in reverse order.links {
-      invariant points_ahead(order, ceilings)
-      invariant every cell, ceiling in ceilings { ranges[ceiling].high <= ranges[cell].high }
       invariant if is_settled {
         every done in order.links[at..] {
           ranges[ceilings[done.better]].high <= ranges[ceilings[done.worse]].high

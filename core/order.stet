@@ -20,12 +20,7 @@ pub fn Order.chain(size: Size) -> Order {
   }
 
   var links = List<Link>()
-  for worse in 1..size {
-    invariant links.size == worse - 1
-    invariant every at, link in links { link.better == at and link.worse == at + 1 }
-
-    links.push(Link { better: worse - 1, worse })
-  }
+  for worse in 1..size { links.push(Link { better: worse - 1, worse }) }
 
   order = Order { size, links }
   prove every a in 0..size {
@@ -76,12 +71,9 @@ fn links_in_columns(rows: Order, width: Size) -> List<Link> {
     invariant every at in 0..done { is_in_columns(links, rows.links[at], width, width) }
 
     for column in 0..width {
-      invariant every made in links { is_column_step(rows, width, made.better, made.worse) }
       invariant every at in 0..done { is_in_columns(links, rows.links[at], width, width) }
       invariant is_in_columns(links, link, width, column)
 
-      proof halves(link.better, column, width)
-      proof halves(link.worse, column, width)
       links.push(Link { better: link.better * width + column, worse: link.worse * width + column })
     }
   }
@@ -97,14 +89,7 @@ fn links_in_rows(height: Size, columns: Order) -> List<Link> {
   width = columns.size
   var links = List<Link>()
   for row in 0..height {
-    invariant every made in links { is_row_step(height, columns, made.better, made.worse) }
-    invariant every at in 0..row { is_in_row(links, columns.links, width, at) }
-
-    for done, link in columns.links {
-      invariant every made in links { is_row_step(height, columns, made.better, made.worse) }
-      invariant every at in 0..row { is_in_row(links, columns.links, width, at) }
-      invariant is_in_row(links, columns.links[..done], width, row)
-
+    for link in columns.links {
       proof halves(row, link.better, width)
       proof halves(row, link.worse, width)
       links.push(Link { better: row * width + link.better, worse: row * width + link.worse })
@@ -126,7 +111,6 @@ pub fn Order.reversed(self) -> Order {
   prove every a in 0..@size {
     every b in 0..@size { reversal.leads(a, b) == @leads(b, a) }
   } by {
-    if reversal.leads(a, b) { reversal_leads(reversal, self, a, b) }
     if @leads(b, a) { reversal_leads(self, reversal, b, a) }
   }
 

@@ -27,9 +27,6 @@ pub fn find_all(order: Order, ranges: [Range], trend: [Int]) -> List<Violation> 
   }
 
   found.append(too_mild.map(swapped))
-  prove every pair: Violation {
-    if is_clash(order, ranges, pair.better, pair.worse) { found.has(pair) }
-  }
 
   found.sort()
   found.dedup()
@@ -53,7 +50,6 @@ fn find_above_trend(order: Order, ranges: [Range], trend: [Int]) -> List<Violati
   ceiling_cells = limits.ceiling_cells(order, ranges)
   ceilings = ceiling_cells.map(cell => ranges[cell].high)
   prove every link in order.links { ceilings[link.better] <= ceilings[link.worse] } by {
-    link_leads(order, link.better, link.worse)
     leads_on(order, link.better, link.worse, ceiling_cells[link.worse])
   }
 
@@ -74,9 +70,6 @@ fn find_above_trend(order: Order, ranges: [Range], trend: [Int]) -> List<Violati
     milder = region.filter(cell => ranges[cell].high < range.low)
     prove every worse in 0..order.size {
       if is_clash(order, ranges, better, worse) { milder.has(worse) }
-    } by {
-      prove ceilings[worse] < range.low
-      prove region.has(worse)
     }
 
     found.append(milder.map(worse => Violation { better, worse }))

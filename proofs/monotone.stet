@@ -15,25 +15,6 @@ spec fn is_order_of(axes: [Axis], order: Order) -> Bool {
   }
 }
 
-proof fn one_more_axis(axes: [Axis], rows: Order, product: Order) {
-  require axes.size > 0, is_order_of(axes[..axes.size - 1], rows)
-  require product.size == rows.size * axes[axes.size - 1].order.size
-  require every a in 0..product.size {
-    every b in 0..product.size {
-      product.leads(a, b) == both_lead(rows, axes[axes.size - 1].order, a, b)
-    }
-  }
-
-  claim is_order_of(axes, product)
-
-  width = axes[axes.size - 1].levels.size
-  prove every a in 0..product.size {
-    every b in 0..product.size { product.leads(a, b) == is_no_worse(axes, a, b) }
-  } by {
-    prove 0 <= a / width < rows.size and 0 <= b / width < rows.size
-  }
-}
-
 // Whether the ranges pin each cell to its grade in a grading, and leave its blanks free.
 spec fn Table.pins(self, grading: [Size?], ranges: [Range]) -> Bool {
   grading.size == @cells.size and ranges.size == @cells.size and every cell, range in ranges {
@@ -62,21 +43,4 @@ proof fn tight_range_is_exact(table: Table, ranges: [Range], cell: Int, tight: R
   require is_tightened(table.order, ranges, cell, tight)
   claim table.is_sound(table.grading().with_item_at(cell, grade))
     == (tight.low <= grade <= tight.high)
-
-  filled = table.grading().with_item_at(cell, grade)
-  prove every other, range in ranges {
-    if table.order.leads(other, cell) and range.low > grade { table.violates(filled, other, cell) }
-  }
-
-  prove every other, range in ranges {
-    if table.order.leads(cell, other) and range.high < grade { table.violates(filled, cell, other) }
-  }
-
-  prove if tight.low <= grade <= tight.high {
-    every better in 0..ranges.size {
-      every worse in 0..ranges.size {
-        table.violates(filled, better, worse) == table.violates(table.grading(), better, worse)
-      }
-    }
-  }
 }

@@ -43,25 +43,12 @@ spec fn Table.are_goals(self, goals: [Goal], scale: Int) -> Bool {
 proof fn repair_clears_the_locks(table: Table, grading: [Size?]) {
   require table.is_repair(grading)
   claim table.is_sound(table.locked_grading())
-
-  prove every better in 0..grading.size {
-    every worse in 0..grading.size {
-      if table.violates(table.locked_grading(), better, worse) {
-        table.violates(grading, better, worse)
-      }
-    }
-  }
 }
 
 proof fn rising_grades_are_a_repair(table: Table, tight: [Range], grades: [Int], grading: [Size?]) {
   require table.are_lock_limits(tight), is_within(tight, grades), table.order.is_rising(grades)
   require table.agrees(grades, grading)
   claim table.is_repair(grading)
-
-  prove every at, range in table.locked_ranges() { range.low <= grades[at] <= range.high } by {
-    prove table.order.leads(at, at)
-      and is_tightened(table.order, table.locked_ranges(), at, tight[at])
-  }
 
   prove every better in 0..grading.size {
     every worse in 0..grading.size { not table.violates(grading, better, worse) }
@@ -128,28 +115,7 @@ proof fn repair_can_be_filled_in(table: Table, tight: [Range], rival: [Size?]) {
     floors_rise(order, rival, link.better, link.worse)
   }
 
-  prove every cell in 0..rival.size {
-    if rival[cell] is some(grade) { filled[cell] == grade }
-  } by {
-    prove order.leads(cell, cell)
-    prove every other in 0..rival.size { not table.violates(rival, other, cell) }
-  }
-
   prove every cell, range in locks { range.low <= filled[cell] <= range.high }
-  prove every cell, range in tight { range.low <= filled[cell] <= range.high } by {
-    prove is_tightened(order, locks, cell, range)
-    prove every other in 0..rival.size {
-      if order.leads(other, cell) { filled[other] <= filled[cell] }
-    } by {
-      floors_rise(order, rival, other, cell)
-    }
-
-    prove every other in 0..rival.size {
-      if order.leads(cell, other) { filled[cell] <= filled[other] }
-    } by {
-      floors_rise(order, rival, cell, other)
-    }
-  }
 }
 
 proof fn scaled_cost(table: Table, goals: [Goal], scale: Int, grades: [Int], grading: [Size?]) {
@@ -199,7 +165,6 @@ proof fn beats_rival(
 
   filled = Numbers { items: filled_in(table.order, rival) }
   repair_can_be_filled_in(table, tight, rival)
-  prove total_cost(goals, grades) <= total_cost(goals, filled.items)
   scaled_cost(table, goals, scale, grades, grading)
   scaled_cost(table, goals, scale, filled.items, rival)
 }

@@ -42,18 +42,6 @@ spec fn is_safe_narrowing(order: Order, goals: [Goal], wide: [Range], narrow: [R
     }
 }
 
-proof fn narrowings_add_up(
-  order: Order,
-  goals: [Goal],
-  wide: [Range],
-  middle: [Range],
-  narrow: [Range],
-) {
-  require is_safe_narrowing(order, goals, wide, middle),
-    is_safe_narrowing(order, goals, middle, narrow)
-  claim is_safe_narrowing(order, goals, wide, narrow)
-}
-
 spec fn is_power_of_two(number: Int) -> Bool {
   number == 1 or (number > 1 and number % 2 == 0 and is_power_of_two(number / 2))
 }
@@ -85,12 +73,6 @@ spec fn stays_or_crosses(threshold: Int, before: Int, after: Int) -> Bool {
 }
 
 // A cost is convex, so on the way to the threshold no step does worse than the one across it.
-proof fn move_saves_its_gain(goal: Goal, threshold: Int, gain: Int, before: Int, after: Int) {
-  require stays_or_crosses(threshold, before, after)
-  require gain == if threshold <= goal.grade { goal.down } else { -goal.up }
-  claim goal.cost_at(after) + gain * (after - before) <= goal.cost_at(before)
-}
-
 proof fn moves_save_their_gains(
   goals: [Goal],
   thresholds: [Int],
@@ -113,7 +95,5 @@ proof fn moves_save_their_gains(
   steps = differences(before, after)
   prove every cell in 0..goals.size {
     cell_cost(goals, after, cell) + term(gains, steps, cell) <= cell_cost(goals, before, cell)
-  } by {
-    move_saves_its_gain(goals[cell], thresholds[cell], gains[cell], before[cell], after[cell])
   }
 }

@@ -4,9 +4,6 @@ part of order
 pub proof fn leads_to_itself(order: Order, at: Int) {
   about order.leads(at, at)
   claim order.leads(at, at)
-
-  prove order.leads_within(at, at, Steps { count: 0 }.count)
-  path_leads(order, at, at, Steps { count: 0 })
 }
 
 pub proof fn leads_one_further(order: Order, from: Int, via: Int, to: Int) {
@@ -63,7 +60,6 @@ pub proof fn link_leads(order: Order, from: Int, to: Int) {
   require order.has_link(from, to)
   claim order.leads(from, to)
 
-  leads_to_itself(order, from)
   leads_one_further(order, from, from, to)
 }
 
@@ -110,7 +106,6 @@ proof fn reversal_leads(order: Order, reversal: Order, a: Int, b: Int) {
   prove every link in order.links {
     if reversal.leads(link.better, a) { reversal.leads(link.worse, a) }
   } by {
-    link_leads(reversal, link.worse, link.better)
     leads_on(reversal, link.worse, link.better, a)
   }
 
@@ -176,10 +171,6 @@ proof fn product_leads(rows: Order, columns: Order, product: Order, a: Int, b: I
       (from, to) = (link.better, link.worse)
       if rows.has_link(from / width, to / width) {
         leads_one_further(rows, a / width, from / width, to / width)
-      }
-
-      if columns.has_link(from % width, to % width) {
-        leads_one_further(columns, a % width, from % width, to % width)
       }
     }
 
