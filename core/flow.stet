@@ -100,24 +100,35 @@ fn Network.drain(edit self, active: [Size]) {
   }
 }
 
-// Pushes a node's excess to its lower neighbors, and queues those that had none. If any is left,
-// it returns the least height of a neighbor that could take it.
+// Pushes a node's excess to its lower neighbors, and queues those that now have some. If any is
+// left, it returns the least height of a neighbor that could take it.
 fn Network.push_downhill(edit self, node: Size, edit queue: Deque<Size>) -> Size {
   var lowest = @excesses.size
   for arc in @arcs[@first_arc[node]..@first_arc[node + 1]] {
-    if not arc.is_forward and @amounts[arc.link] == 0 { continue }
-    if @heights[arc.target] >= @heights[node] {
-      lowest = min(lowest, @heights[arc.target])
-      continue
+    if not @is_open(arc) { continue }
+
+    if @heights[arc.target] < @heights[node] {
+      amount = @amount_to_push(node, arc)
+      if @excesses[arc.target] == 0 { queue.push_back(arc.target) }
+      @amounts[arc.link] += if arc.is_forward { amount } else { -amount }
+      @excesses[arc.target] += amount
+      @excesses[node] -= amount
+      if @excesses[node] == 0 { break }
     }
 
-    amount = if arc.is_forward { @excesses[node] } else { min(@excesses[node], @amounts[arc.link]) }
-    if -amount < @excesses[arc.target] <= 0 { queue.push_back(arc.target) }
-    @amounts[arc.link] += if arc.is_forward { amount } else { -amount }
-    @excesses[arc.target] += amount
-    @excesses[node] -= amount
-    if @excesses[node] == 0 { break }
+    if @is_open(arc) { lowest = min(lowest, @heights[arc.target]) }
   }
 
   lowest
+}
+
+fn Network.is_open(self, arc: Arc) -> Bool { arc.is_forward or @amounts[arc.link] > 0 }
+
+// A node that's short gets no more than it lacks. Otherwise a node with many such neighbors would
+// hand all of its excess to each in turn, and wait for the rest to come back.
+fn Network.amount_to_push(self, node: Size, arc: Arc) -> i128 {
+  var amount = @excesses[node]
+  if not arc.is_forward { amount = min(amount, @amounts[arc.link]) }
+  if @excesses[arc.target] < 0 { amount = min(amount, -@excesses[arc.target]) }
+  amount
 }

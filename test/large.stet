@@ -1,5 +1,5 @@
-// Runs a table of 250,000 cells through each call. A method that's quadratic in the number of cells
-// wouldn't finish.
+// Runs tables of 250,000 cells through each call. A method that's quadratic in the number of cells
+// would take minutes.
 import monotone { Axis, Table }
 
 const side = 500
@@ -11,6 +11,11 @@ fn check(is_right: Bool, what: Str) {
 }
 
 fn main() {
+  check_square()
+  check_hourglass()
+}
+
+fn check_square() {
   // The grade is the row plus the column, so the table starts out consistent.
   axes = [Axis.ordered("row", numerals(side)), Axis.ordered("column", numerals(side))]
   cells = List.filled_by(side * side, cell => "{cell / side + cell % side}")
@@ -37,4 +42,18 @@ fn main() {
   // A lock on the worst corner drags every other cell down to the mildest grade.
   table.lock(last)
   check(table.repair().changes.size == side * side - 2, "every other graded cell to change")
+}
+
+// Half of the levels come before level 0 and the rest after it, so all flow passes through it.
+fn check_hourglass() {
+  levels = numerals(side * side)
+  var pairs = List<(Text, Text)>(), cells: List<Text> = [""]
+  for level in levels[1..] {
+    is_before = cells.size % 2 == 0
+    pairs.push(if is_before { (level, "0") } else { ("0", level) })
+    cells.push(if is_before { "high" } else { "low" })
+  }
+
+  table = Table.new([Axis.partly_ordered("site", levels, pairs)], ["low", "high"], cells)
+  check(table.repair().cost == side * side / 2 - 1, "the smaller half to change")
 }
