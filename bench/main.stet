@@ -37,6 +37,7 @@ fn time(shape: [Int], grade_count: Int, damage: Damage) {
   }
 
   Console.print(line)
+  _ = Stdout.flush()
 }
 
 fn damaged_table(shape: [Int], grade_count: Int, damage: Damage) -> Table {
