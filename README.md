@@ -1,2 +1,87 @@
 # monotone
-A Stet package that finds the places in a graded table where a better input gets a worse outcome, and computes the cheapest repair.
+A risk matrix or a rating grid should never get milder as its inputs get worse, but hand editing breaks that. This Stet package lists the places where a table does, computes the cheapest repair by minimum cuts without touching locked cells, and says which grades would fit each blank cell.
+
+## Using it
+Add it to your project with `stet add DIR tables/monotone`, where DIR is this folder.
+
+```stet
+import tables/monotone { Axis, StepCost, Table }
+
+fn main() {
+  // Levels go from the best input to the worst, and grades from the mildest to the most severe.
+  likelihood = Axis.ordered("likelihood", ["rare", "likely"])
+  impact = Axis.ordered("impact", ["minor", "major", "severe"])
+  grades: List<Text> = ["low", "medium", "high"]
+
+  // The cells go row by row, and "" is a blank.
+  cells: List<Text> = ["low", "high", "high", "", "medium", "high"]
+  var table = Table.new([likelihood, impact], grades, cells, StepCost { up: 1, down: 3 })
+  table.lock(table.cell_at(["likely", "major"]))
+
+  for violation in table.violations() { Console.print(table.explain(violation)) }
+
+  // This fails with an Obstacle if two locked cells contradict each other.
+  repair = table.repair()
+  for change in repair.changes {
+    Console.print("{table.describe(change.cell)} becomes {grades[change.to]}")
+  }
+
+  Console.print("that costs {repair.cost}")
+  for blank in repair.table.blank_ranges() {
+    Console.print("{table.describe(blank.cell)}: {grades[blank.lowest]} to {grades[blank.highest]}")
+  }
+}
+```
+```text
+rare/major (high) is a better input than likely/major (medium)
+rare/major (high) becomes medium
+that costs 3
+likely/minor (blank): low to medium
+```
+
+demo/main.stet goes further, with a partly ordered axis and an obstacle. Build it with `stet build demo/main.stet -o tmp/demo`, and run `tmp/demo`.
+
+| Call | What it does |
+|-|-|
+| `Axis.ordered(name, levels)` | Makes an axis on which any two levels can be compared. |
+| `Axis.partly_ordered(name, levels, pairs)` | Makes one from `(better, worse)` pairs. Levels that no run of pairs connects don't limit each other. |
+| `Table.new(axes, grades, cells, cost)` | Makes a table with any number of axes, of which the last changes fastest. A step costs 1 unless you give a cost. |
+| `cell_at(levels)`, `grade_named(name)` | Find the numbers by which the other calls know cells and grades. A number that's out of range panics there, as with a list. |
+| `set_grade`, `set_cost`, `lock`, `unlock` | Edit one cell. Each cell has its own cost for a step up and for a step down, from 0 to 4,294,967,295. |
+| `levels_of`, `grade_name`, `describe`, `explain` | Turn a cell or a violation back into names. |
+| `is_consistent()` | Says whether the table has no violations. |
+| `violations()` | Lists each pair of cells, neighbors or not, in which one is at least as good on every axis and yet has a more severe grade. |
+| `repair()` | Returns the repaired table, its changes and their cost, or fails with an `Obstacle`. Blanks stay blank. Of several cheapest repairs, it picks the fewest steps, and then the most severe grades. |
+| `blank_ranges()` | Gives each blank's lowest and highest grade, supposing that the other blanks stay blank. It fails with `Inconsistent` if the table has a violation, so repair it first. |
+
+A call that's given a bad name or shape fails with an `InputError`.
+
+## What's proved
+These hold for every table, whenever the call comes back. meaning.stet defines their terms.
+- `violations` lists every violation once, and nothing else. `is_consistent` is true just when there are none.
+- A repaired table has no violations, and its locked cells and blanks are as they were.
+- `repair` fails just when two locked cells contradict each other. It then gives two that do, and no repair exists.
+- The changes and the cost that it reports are the true ones.
+- A consistent table comes back untouched, even if changes are free.
+- In a consistent table every blank gets a range, with each grade that keeps it consistent and no other.
+- The axes, the new table and `cell_at` stand for the levels, pairs, grades and cost that you gave.
+
+## What's checked on every call
+No repair is cheaper, and none that's as cheap takes fewer steps. That's proved to follow if each cut is a minimum one. The flow solver in core/flow.stet isn't proved, so a proved check tests each of its cuts, and panics on a wrong one. The rules above on `repair` and `violations` rely on that check too, so a bug in the solver would stop the call, and couldn't break them.
+
+## What's only tested
+- That each call finishes, and doesn't panic.
+- That the remaining ties go to the most severe grades.
+- Which inputs are refused, the edits to single cells, `grade_named`, and turning numbers back into names and messages.
+
+The tests compare random tables with a model that tries every repair, and larger ones with a textbook minimum cut.
+
+## Speed
+A repair takes one cut for each doubling of the number of grades. These times are from bench/main.stet, and a million cells need about half a gigabyte.
+
+| Table | A few typos, or small slips all over | All random, 5 grades | All random, 1,000 grades |
+|-|-|-|-|
+| 300 × 300 | under 0.1 s | 0.1 s | 1 s |
+| 1,000 × 1,000 | under 2 s | under 10 s | about a minute |
+
+`violations` takes about as long as a repair, and then up to one pass over the table for each cell that's out of line. A badly scrambled table has a quadratic number of violations, so for a large one, look at the repair's changes instead.
