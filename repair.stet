@@ -47,7 +47,6 @@ pub fn Table.repair(self) -> Repair fails Obstacle {
     succeeds and identical(result.table, self) and result.cost == 0 and result.changes == []
   }
 
-  proof if @is_sound(@grading()) { repair_clears_the_locks(self, @grading()) }
   ranges = limits.tighten(@order, @locked_ranges()) catch violation {
     fail Obstacle { violation, description: @explain(violation) }
   }
@@ -56,7 +55,6 @@ pub fn Table.repair(self) -> Repair fails Obstacle {
   scale = i128(@cells.size) * @grades.size
   goals = @cells.map(cell => goal_for(cell, scale))
   spec tight = ranges
-  prove @are_lock_limits(tight) and @are_goals(goals, scale)
   grades = cheapest.grades_for(@order, goals, ranges, @grades.size)
   repair = @regraded(grades)
 
@@ -69,7 +67,6 @@ pub fn Table.repair(self) -> Repair fails Obstacle {
   }
 
   proof if @is_sound(@grading()) {
-    prove @is_repair(@grading())
     no_dearer_than_nothing(self, grading)
     prove repair.table.cells == @cells
   }

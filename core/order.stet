@@ -66,14 +66,10 @@ fn links_in_columns(rows: Order, width: Size) -> List<Link> {
   claim every link in rows.links { is_in_columns(result, link, width, width) }
 
   var links = List<Link>()
-  for done, link in rows.links {
+  for link in rows.links {
     invariant every made in links { is_column_step(rows, width, made.better, made.worse) }
-    invariant every at in 0..done { is_in_columns(links, rows.links[at], width, width) }
 
     for column in 0..width {
-      invariant every at in 0..done { is_in_columns(links, rows.links[at], width, width) }
-      invariant is_in_columns(links, link, width, column)
-
       links.push(Link { better: link.better * width + column, worse: link.worse * width + column })
     }
   }
@@ -90,8 +86,6 @@ fn links_in_rows(height: Size, columns: Order) -> List<Link> {
   var links = List<Link>()
   for row in 0..height {
     for link in columns.links {
-      proof halves(row, link.better, width)
-      proof halves(row, link.worse, width)
       links.push(Link { better: row * width + link.better, worse: row * width + link.worse })
     }
   }

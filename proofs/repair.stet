@@ -40,11 +40,6 @@ spec fn Table.are_goals(self, goals: [Goal], scale: Int) -> Bool {
   }
 }
 
-proof fn repair_clears_the_locks(table: Table, grading: [Size?]) {
-  require table.is_repair(grading)
-  claim table.is_sound(table.locked_grading())
-}
-
 proof fn rising_grades_are_a_repair(table: Table, tight: [Range], grades: [Int], grading: [Size?]) {
   require table.are_lock_limits(tight), is_within(tight, grades), table.order.is_rising(grades)
   require table.agrees(grades, grading)

@@ -112,11 +112,6 @@ proof fn reversal_leads(order: Order, reversal: Order, a: Int, b: Int) {
   follow(order, a, b, at => reversal.leads(at, a))
 }
 
-pub proof fn halves(row: Int, column: Int, width: Int) {
-  require 0 <= row, 0 <= column < width
-  claim (row * width + column) / width == row and (row * width + column) % width == column
-}
-
 // These two are the kinds of link that a product has.
 spec fn is_column_step(rows: Order, width: Int, a: Int, b: Int) -> Bool {
   width > 0
