@@ -129,3 +129,20 @@ pub spec fn Table.is_regrading_of(self, other: Table) -> Bool {
       cell.is_locked == other.cells[at].is_locked and cell.cost == other.cells[at].cost
     }
 }
+
+// Whether a table is the same as an earlier one, except that it has this cell at `at`.
+pub spec fn Table.is_edit_of(self, earlier: Table, at: Int, cell: Cell) -> Bool {
+  0 <= at < earlier.cells.size
+    and @cells == earlier.cells.with_item_at(at, cell)
+    and identical(@axes, earlier.axes)
+    and @grades == earlier.grades
+}
+
+// Whether each cell that was locked in an earlier table is still locked, and has the same grade.
+pub spec fn Table.keeps_locks_of(self, earlier: Table) -> Bool {
+  @cells.size == earlier.cells.size
+    and @grades == earlier.grades
+    and every at, was in earlier.cells {
+      if was.is_locked { @cells[at].is_locked and @cells[at].grade == was.grade }
+    }
+}

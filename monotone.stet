@@ -37,6 +37,8 @@ pub type Table {
   claim @grades.size > 0
     and every cell in @cells { cell.grade is not some(grade) or grade < @grades.size }
   claim @order.size == @cells.size and is_order_of(@axes, @order)
+  // Only `unlock` lets a locked cell change. This covers any method that's added later.
+  claim every pub method except [unlock] { @keeps_locks_of(old self) }
 
 Table is Equal
 
@@ -170,24 +172,36 @@ pub fn Table.set_grade(edit self, cell: Size, grade: Size?) fails InputError {
   require cell < @cells.size
   require grade is not some(number) or number < @grades.size
 
+  spec was = old @cells[cell]
+  claim never panics
+  claim fails == (was.is_locked and was.grade != grade)
+  claim if succeeds { @is_edit_of(old self, cell, Cell { ..was, grade }) }
+  claim if fails { identical(self, old self) }
+
   if @cells[cell].is_locked and @cells[cell].grade != grade { fail :locked_cell(@describe(cell)) }
   @cells[cell].grade = grade
 }
 
 pub fn Table.set_cost(edit self, cell: Size, cost: StepCost) {
   require cell < @cells.size
+  claim never panics
+  claim @is_edit_of(old self, cell, Cell { ..old @cells[cell], cost })
 
   @cells[cell].cost = cost
 }
 
 pub fn Table.lock(edit self, cell: Size) {
   require cell < @cells.size
+  claim never panics
+  claim @is_edit_of(old self, cell, Cell { ..old @cells[cell], is_locked: true })
 
   @cells[cell].is_locked = true
 }
 
 pub fn Table.unlock(edit self, cell: Size) {
   require cell < @cells.size
+  claim never panics
+  claim @is_edit_of(old self, cell, Cell { ..old @cells[cell], is_locked: false })
 
   @cells[cell].is_locked = false
 }

@@ -32,6 +32,7 @@ pub fn Table.repair(self) -> Repair fails Obstacle {
   }
 
   claim if succeeds { result.table.is_sound(result.table.grading()) }
+  claim if succeeds { result.table.keeps_locks_of(self) }
   claim if succeeds { @are_changes_to(result.table.grading(), result.changes) }
 
   // The cost is the true one. No repair is cheaper, and none that's as cheap takes fewer steps.
