@@ -1,7 +1,7 @@
 import graph
 import ./core/order { Link, Order }
 import ./input_error { InputError }
-import ./names
+import ./names { are_distinct }
 
 // One input of a table, such as likelihood or impact, with the levels that it can take.
 pub type Axis {
@@ -17,12 +17,14 @@ pub type Axis {
   claim every level, position in @positions {
     position < @levels.size and @levels[position] == level
   }
+  claim every level in @levels { @positions.has(level) }
 
 Axis is Equal
 
 // An axis whose levels are listed from the best input to the worst.
 pub fn Axis.ordered(name: Str, levels: [Text]) -> Axis fails InputError {
-  claim if succeeds { result.levels == levels }
+  claim succeeds == are_levels(levels)
+  claim if succeeds { result.name == name and result.levels == levels }
   claim if succeeds {
     every a in 0..levels.size {
       every b in 0..levels.size { result.is_no_worse(a, b) == (a <= b) }
@@ -69,6 +71,7 @@ pub fn Axis.partly_ordered(name: Str, levels: [Text], pairs: [(Text, Text)]) -> 
 
 // Where a level is in `levels`.
 pub fn Axis.position_of(self, level: Str) -> Size fails InputError {
+  claim succeeds == @levels.has(level)
   claim if succeeds { result < @levels.size and @levels[result] == level }
 
   @positions.get(level) else fail :unknown_level(@name, level)
@@ -88,6 +91,9 @@ fn Axis.ranks_under(self, links: [Link]) -> List<Size> fails InputError {
   for rank, level in worst_first.reversed() { ranks[level] = rank }
   ranks
 }
+
+// Whether there's at least one level, and each has its own name.
+pub spec fn are_levels(levels: [Text]) -> Bool { levels.size > 0 and are_distinct(levels) }
 
 // Whether level `a` is directly before `b`.
 pub spec fn Axis.is_paired(self, a: Int, b: Int) -> Bool { @order.has_link(a, b) }

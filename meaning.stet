@@ -5,6 +5,29 @@ part of monotone
 
 pub spec fn Table.grading(self) -> [Size?] { @cells.map(cell => cell.grade) }
 
+// How many cells a table with these axes has.
+pub spec fn size_of(axes: [Axis]) -> Int {
+  claim result > 0
+
+  last = axes.last() else return 1
+  size_of(axes[..axes.size - 1]) * last.levels.size
+}
+
+// Whether there's at least one grade, and each has a name of its own.
+pub spec fn are_grades(grades: [Text]) -> Bool {
+  grades.size > 0 and not grades.has("") and are_distinct(grades)
+}
+
+// Whether there's a name for each cell, which is a grade's or else is empty.
+pub spec fn are_cells_for(axes: [Axis], grades: [Text], cells: [Text]) -> Bool {
+  cells.size == size_of(axes) and every name in cells { name == "" or grades.has(name) }
+}
+
+// Whether each axis is given one of its own levels.
+pub spec fn are_levels_on(axes: [Axis], levels: [Text]) -> Bool {
+  levels.size == axes.size and every at, axis in axes { axis.levels.has(levels[at]) }
+}
+
 // Whether a new cell has the grade with this name, or is blank and has no name.
 pub spec fn is_read_from(name: Str, grades: [Text], cost: StepCost, cell: Cell) -> Bool {
   not cell.is_locked

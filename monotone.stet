@@ -16,7 +16,7 @@ import ./core/limits { Range, has_no_clash, is_clash, is_tightened }
 import ./core/order { Order, leads_on, link_leads, rises_along }
 import ./core/violations
 import ./input_error
-import ./names
+import ./names { are_distinct }
 
 pub type Axis = axis_module.Axis
 pub type InputError = input_error.InputError
@@ -61,6 +61,7 @@ pub fn Table.new(
   cells: [Text],
   cost: StepCost = StepCost {},
 ) -> Table fails InputError {
+  claim succeeds == (are_grades(old grades) and are_cells_for(old axes, old grades, cells))
   claim if succeeds {
     identical(result.axes, old axes) and result.grades == old grades
   }
@@ -93,7 +94,7 @@ pub fn Table.new(
 
 // Returns none if the count doesn't fit in an Int.
 fn cell_count(axes: [Axis]) -> Int? {
-  claim if result is some(count) { count == size_of(axes) }
+  claim if result is some(count) { count == size_of(axes) } else { size_of(axes) > Int.max_value() }
 
   var count = 1
   for axis in axes { count = try count.checked_mul(axis.levels.size) }
@@ -112,6 +113,8 @@ fn order_of(axes: [Axis]) -> Order {
 
 // The number of the cell that has these levels, one for each axis.
 pub fn Table.cell_at(self, levels: [Text]) -> Size fails InputError {
+  claim never panics
+  claim succeeds == are_levels_on(@axes, levels)
   claim if succeeds { result < @cells.size and has_levels(@axes, result, levels) }
 
   if levels.size != @axes.size { fail :wrong_level_count(@axes.size, levels.size) }
@@ -120,6 +123,7 @@ pub fn Table.cell_at(self, levels: [Text]) -> Size fails InputError {
   for at, axis in @axes {
     invariant cell < size_of(@axes[..at]) and has_levels(@axes[..at], cell, levels[..at])
 
+    proof fewer_axes_fewer_cells(@axes, at + 1)
     position = axis.position_of(levels[at])
     cell = cell * axis.levels.size + position
   }
@@ -142,6 +146,9 @@ pub fn Table.levels_of(self, cell: Size) -> List<Text> {
 }
 
 pub fn Table.grade_named(self, name: Str) -> Size fails InputError {
+  claim succeeds == @grades.has(name)
+  claim if succeeds { result < @grades.size and @grades[result] == name }
+
   @grades.find_where(grade => grade == name) else fail :unknown_grade(name)
 }
 

@@ -1,11 +1,12 @@
 // Lemmas that tie a table's axes and grades to the orders and ranges in core/.
 part of monotone
 
-spec fn size_of(axes: [Axis]) -> Int {
-  claim result > 0
+proof fn fewer_axes_fewer_cells(axes: [Axis], count: Int) {
+  require 0 <= count <= axes.size
+  decreases axes.size
+  claim size_of(axes[..count]) <= size_of(axes)
 
-  last = axes.last() else return 1
-  size_of(axes[..axes.size - 1]) * last.levels.size
+  if count < axes.size { fewer_axes_fewer_cells(axes[..axes.size - 1], count) }
 }
 
 // Whether an order's paths connect just the cells that the axes can compare.

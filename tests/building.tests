@@ -1,4 +1,4 @@
-import monotone { Cell, StepCost, Table }
+import monotone { Axis, Cell, StepCost, Table }
 import ./examples { grid, numbered_axis }
 
 test "cells are numbered row by row" {
@@ -23,6 +23,17 @@ test "a cell's levels lead back to it" {
 }
 
 test "a table with no axes has one cell" { expect Table.new([], ["ok"], ["ok"]).cell_at([]) == 0 }
+
+test "names that differ at all are accepted, and kept apart" {
+  names: List<Text> = ["low", "Low", "low ", " ", "blank", "n/a", "l\u{f6}w", "lo\u{308}w"]
+  table = Table.new([Axis.ordered("", names + [""])], names, names + [""])
+  for at, name in names {
+    expect table.cell_at([name]) == at and table.grade_named(name) == at
+    expect table.cells[at].grade == at
+  }
+
+  expect table.cells[table.cell_at([""])].grade is none
+}
 
 test "unknown names are refused" {
   table = grid("lm")
