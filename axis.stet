@@ -1,5 +1,7 @@
+part proofs/axis
+
 import graph
-import ./core/order { Link, Order }
+import ./core/order { Link, Order, is_linked }
 import ./input_error { InputError }
 import ./names { are_distinct }
 
@@ -40,7 +42,18 @@ pub fn Axis.ordered(name: Str, levels: [Text]) -> Axis fails InputError {
 // one, and whatever follows from the pairs counts too. The levels can be listed in any order.
 pub fn Axis.partly_ordered(name: Str, levels: [Text], pairs: [(Text, Text)]) -> Axis
     fails InputError {
-  claim if succeeds { result.levels == levels }
+  // Good levels and pairs are refused only for a circle that's really there, and every circle is.
+  spec is_well_named = are_levels(levels) and are_pairs_of(levels, pairs)
+  claim if succeeds { is_well_named }
+  claim if fails problem {
+    not is_well_named or (problem is :circular_order(_, circle) and is_circle(pairs, circle))
+  }
+
+  claim if succeeds {
+    every circle: List<Text> { not is_circle(pairs, circle) }
+  }
+
+  claim if succeeds { result.name == name and result.levels == levels }
   claim if succeeds {
     every a in 0..levels.size {
       every b in 0..levels.size {
@@ -63,7 +76,14 @@ pub fn Axis.partly_ordered(name: Str, levels: [Text], pairs: [(Text, Text)]) -> 
 
   // Pairing a level with itself says nothing.
   links.retain(link => link.better != link.worse)
-  ranks = axis.ranks_under(links)
+  ranks = ranks_under(levels.size, links) catch circle {
+    fail :circular_order(name, circle.nodes.map(level => levels[level]))
+  }
+
+  prove every circle: List<Text> { not is_circle(pairs, circle) } by {
+    ranks_rule_out_circle(levels, pairs, links, ranks, circle)
+  }
+
   links.sort_by(link => ranks[link.better])
   axis.order = Order.of_links(levels.size, links)
   axis
@@ -79,21 +99,88 @@ pub fn Axis.position_of(self, level: Str) -> Size fails InputError {
 
 // Numbers the levels so that every link leads to a higher number. A circle is refused because it's
 // most likely a pair that was written backward, and would force its levels to have equal grades.
-fn Axis.ranks_under(self, links: [Link]) -> List<Size> fails InputError {
-  var worse_levels = List.filled(@levels.size, List<Int>())
-  for link in links { worse_levels[link.better].push(link.worse) }
-
-  worst_first = graph.Graph.of_lists(worse_levels).reverse_toposort() catch cycle {
-    fail :circular_order(@name, cycle.nodes.map(level => @levels[level]))
+fn ranks_under(level_count: Size, links: [Link]) -> List<Size> fails graph.Cycle {
+  proved require every link in links { link.better < level_count and link.worse < level_count }
+  claim if fails circle { is_linked_circle(links, circle.nodes) }
+  claim if succeeds {
+    result.size == level_count and every link in links { result[link.better] < result[link.worse] }
   }
 
-  var ranks = List.filled(@levels.size, Size(0))
-  for rank, level in worst_first.reversed() { ranks[level] = rank }
+  edges = links.map(link => (Int(link.better), Int(link.worse)))
+  worse_levels = graph.Graph.from_edges(level_count, edges)
+    else panic("an axis has at most 2^30 levels and pairs")
+  worst_first = worse_levels.reverse_toposort() catch circle {
+    if not goes_around(worse_levels, circle.nodes) { panic("the sort found a false circle") }
+    prove every at, node in circle.nodes {
+      edges.has((Int(node), Int(circle.nodes[after(at, circle.nodes.size)])))
+    }
+
+    fail circle
+  }
+
+  var ranks = List.filled(level_count, Size(0))
+  for at, level in reverse worst_first {
+    invariant ranks.size == level_count
+    invariant every done in at..level_count {
+      first = level_count - 1 - ranks[worst_first[done]]
+      at <= first <= done and worst_first[first] == worst_first[done]
+    }
+
+    ranks[level] = level_count - 1 - at
+  }
+
+  prove every level in 0..level_count {
+    first = level_count - 1 - ranks[level]
+    0 <= first < level_count and worst_first[first] == level
+  }
+
+  prove every link in links { ranks[link.better] < ranks[link.worse] } by {
+    first = level_count - 1 - ranks[link.better]
+    prove edges.has((Int(link.better), Int(link.worse)))
+    prove worse_levels.has_edge(link.better, u32(link.worse))
+    prove worse_levels.all_successors_in(link.better, worst_first, first)
+    prove any earlier in 0..first { worst_first[earlier] == link.worse }
+  }
+
   ranks
+}
+
+// The library doesn't claim that the circle it reports is real, so each one has to pass this.
+fn goes_around(edges: graph.Graph, nodes: [u32]) -> Bool {
+  claim if result {
+    nodes.size > 0
+      and every at, node in nodes { edges.has_edge(node, nodes[after(at, nodes.size)]) }
+  }
+
+  for at, node in nodes {
+    invariant every done in 0..at { edges.has_edge(nodes[done], nodes[after(done, nodes.size)]) }
+
+    if not edges.successors(node).has(nodes[(at + 1) % nodes.size]) { return false }
+  }
+
+  not nodes.is_empty()
 }
 
 // Whether there's at least one level, and each has its own name.
 pub spec fn are_levels(levels: [Text]) -> Bool { levels.size > 0 and are_distinct(levels) }
+
+// Whether each pair names two of the levels.
+pub spec fn are_pairs_of(levels: [Text], pairs: [(Text, Text)]) -> Bool {
+  every pair in pairs { levels.has(pair.0) and levels.has(pair.1) }
+}
+
+// Whether pairs of different levels lead from each level to the next, and from the last to the
+// first.
+pub spec fn is_circle(pairs: [(Text, Text)], circle: [Text]) -> Bool {
+  circle.size > 0 and every at, level in circle {
+    next = circle[after(at, circle.size)]
+    level != next and pairs.has((level, next))
+  }
+}
+
+pub spec fn after(at: Int, size: Int) -> Int {
+  if at + 1 < size { at + 1 } else { 0 }
+}
 
 // Whether level `a` is directly before `b`.
 pub spec fn Axis.is_paired(self, a: Int, b: Int) -> Bool { @order.has_link(a, b) }

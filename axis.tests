@@ -31,3 +31,42 @@ test "an order can't go in a circle" {
 }
 
 expect Axis.partly_ordered("site", ["a"], [("a", "a")]).order.links == []
+
+type Level = Size where it < 5
+
+test "pairs are refused just when they go in a circle, which is named" (picks: [(Level, Level)]) {
+  levels: List<Text> = ["a", "b", "c", "d", "e"]
+
+  // Each longer run of the pairs is tried, so that most inputs have cases with no circle too.
+  var pairs = List<(Text, Text)>(), leads = List.filled(5, List.filled(5, false))
+  var has_circle = false
+  for (better, worse) in picks {
+    pairs.push((levels[better], levels[worse]))
+    if better != worse {
+      has_circle = has_circle or leads[worse][better]
+      for a in 0..5 {
+        for b in 0..5 {
+          if (a == better or leads[a][better]) and (b == worse or leads[worse][b]) {
+            leads[a][b] = true
+          }
+        }
+      }
+    }
+
+    _ = Axis.partly_ordered("site", levels, pairs) catch problem {
+      :circular_order("site", circle) = problem else panic("only a circle can be wrong here")
+      expect has_circle and circle.size > 1
+      expect every at, level in circle { pairs.has((level, circle[(at + 1) % circle.size])) }
+      return
+    }
+
+    expect not has_circle
+  }
+}
+
+test "a circle's check refuses a false one" {
+  edges = graph.Graph.of_lists([[1], [2], [0, 1]])
+  expect goes_around(edges, [0, 1, 2]) and goes_around(edges, [2, 1])
+  expect not goes_around(edges, []) and not goes_around(edges, [0, 1])
+  expect not goes_around(edges, [0, 2, 1])
+}
