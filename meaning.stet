@@ -48,6 +48,30 @@ pub spec fn has_levels(axes: [Axis], cell: Int, levels: [Text]) -> Bool {
     and has_levels(axes[..rest], cell / width, levels[..rest])
 }
 
+// A cell's level on each axis.
+pub spec fn levels_at(axes: [Axis], cell: Int) -> [Text] {
+  require cell >= 0
+  claim has_levels(axes, cell, result)
+
+  last = axes.last() else return []
+  width = last.levels.size
+  levels_at(axes[..axes.size - 1], cell / width) + [last.levels[cell % width]]
+}
+
+// How a person is told of a cell: by its levels, in the order of the axes, and then its grade.
+pub spec fn Table.description_of(self, cell: Int) -> [u8] {
+  require 0 <= cell < @cells.size
+
+  grade = if @cells[cell].grade is some(number) { @grades[number] } else { "blank" }
+  levels_at(@axes, cell).join("/") + " (" + grade + ")"
+}
+
+pub spec fn Table.explanation_of(self, violation: Violation) -> [u8] {
+  require violation.better < @cells.size, violation.worse < @cells.size
+
+  @description_of(violation.better) + " is a better input than " + @description_of(violation.worse)
+}
+
 // Whether cell `a` has an input that's at least as good as cell `b`'s, on every axis.
 pub spec fn is_no_worse(axes: [Axis], a: Int, b: Int) -> Bool {
   last = axes.last() else return true

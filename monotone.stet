@@ -34,7 +34,7 @@ pub type Table {
   pub readonly cells: List<Cell>,
   order: Order,
 }
-  claim @grades.size > 0
+  claim are_grades(@grades)
     and every cell in @cells { cell.grade is not some(grade) or grade < @grades.size }
   claim @order.size == @cells.size and is_order_of(@axes, @order)
   // Only `unlock` lets a locked cell change. This covers any method that's added later.
@@ -134,14 +134,19 @@ pub fn Table.cell_at(self, levels: [Text]) -> Size fails InputError {
 // A cell's level on each axis.
 pub fn Table.levels_of(self, cell: Size) -> List<Text> {
   require cell < @cells.size
+  claim result == levels_at(@axes, cell)
+  claim @cell_at(result) == cell
 
   var levels = List<Text>(), rest = cell
-  for axis in reverse @axes {
+  for at, axis in reverse @axes {
+    invariant levels_at(@axes, cell) == levels_at(@axes[..at], rest) + levels.reversed()
+
     levels.push(axis.levels[rest % axis.levels.size])
     rest /= axis.levels.size
   }
 
   levels.reverse()
+  proof levels_name_one_cell(@axes, cell)
   levels
 }
 
@@ -155,6 +160,7 @@ pub fn Table.grade_named(self, name: Str) -> Size fails InputError {
 // The name of a cell's grade, or "" if it's blank, as `Table.new` takes it.
 pub fn Table.grade_name(self, cell: Size) -> Str {
   require cell < @cells.size
+  claim if @cells[cell].grade is some(grade) { @grade_named(result) == grade } else { result == "" }
 
   if @cells[cell].grade is some(grade) { @grades[grade] } else { "" }
 }
@@ -162,6 +168,7 @@ pub fn Table.grade_name(self, cell: Size) -> Str {
 // A cell's levels and grade for a person to read, such as "likely/minor (high)".
 pub fn Table.describe(self, cell: Size) -> Text {
   require cell < @cells.size
+  claim result == @description_of(cell)
 
   grade = if @cells[cell].grade is none { "blank" } else { @grade_name(cell) }
   "{@levels_of(cell).join("/")} ({grade})"
@@ -170,6 +177,7 @@ pub fn Table.describe(self, cell: Size) -> Text {
 // A violation for a person to read.
 pub fn Table.explain(self, violation: Violation) -> Text {
   require violation.better < @cells.size, violation.worse < @cells.size
+  claim result == @explanation_of(violation)
 
   "{@describe(violation.better)} is a better input than {@describe(violation.worse)}"
 }
@@ -184,6 +192,9 @@ pub fn Table.set_grade(edit self, cell: Size, grade: Size?) fails InputError {
   claim fails == (was.is_locked and was.grade != grade)
   claim if succeeds { @is_edit_of(old self, cell, Cell { ..was, grade }) }
   claim if fails { identical(self, old self) }
+  claim if fails problem {
+    problem is :locked_cell(text) and text == @description_of(cell)
+  }
 
   if @cells[cell].is_locked and @cells[cell].grade != grade { fail :locked_cell(@describe(cell)) }
   @cells[cell].grade = grade
@@ -244,6 +255,7 @@ pub fn Table.blank_ranges(self) -> List<BlankRange> fails Inconsistent {
   claim succeeds == @is_sound(@grading())
   claim if fails problem {
     @violates(@grading(), problem.violation.better, problem.violation.worse)
+      and problem.description == @explanation_of(problem.violation)
   }
 
   claim if succeeds {

@@ -20,6 +20,7 @@ pub fn Table.repair(self) -> Repair fails Obstacle {
   claim succeeds == @is_sound(@locked_grading())
   claim if fails obstacle {
     @violates(@locked_grading(), obstacle.violation.better, obstacle.violation.worse)
+      and obstacle.description == @explanation_of(obstacle.violation)
   }
 
   claim if fails {

@@ -9,6 +9,19 @@ proof fn fewer_axes_fewer_cells(axes: [Axis], count: Int) {
   if count < axes.size { fewer_axes_fewer_cells(axes[..axes.size - 1], count) }
 }
 
+proof fn levels_name_one_cell(axes: [Axis], cell: Int) {
+  require 0 <= cell < size_of(axes)
+  decreases axes.size
+  claim are_levels_on(axes, levels_at(axes, cell))
+  claim every other in 0..size_of(axes) {
+    if has_levels(axes, other, levels_at(axes, cell)) { other == cell }
+  }
+
+  if axes.last() is some(last) {
+    levels_name_one_cell(axes[..axes.size - 1], cell / last.levels.size)
+  }
+}
+
 // Whether an order's paths connect just the cells that the axes can compare.
 spec fn is_order_of(axes: [Axis], order: Order) -> Bool {
   order.size == size_of(axes) and every a in 0..order.size {

@@ -1,5 +1,6 @@
-import monotone { InputError }
-import ./examples { grid }
+import monotone { Axis, InputError, Obstacle, Table, Violation }
+import ./examples { grid, numbered_axis }
+import ./model { random_model }
 
 fn shown(error: InputError) -> Text { "{error}" }
 
@@ -29,4 +30,57 @@ test "an inconsistent table's failure names both cells" {
   }
 
   panic("the table is inconsistent")
+}
+
+test "an obstacle on four axes gives each lock's levels in the order of the axes" {
+  site = Axis.partly_ordered("site", ["rig", "yard", "lab"], [("lab", "rig")])
+  axes = [numbered_axis("a", 2), site, numbered_axis("b", 1), numbered_axis("c", 4)]
+  var table = Table.new(axes, ["low", "medium", "high"], List.filled(24, "low"))
+  for (cell, grade) in [(9, 2), (15, 1)] {
+    table.set_grade(cell, grade)
+    table.lock(cell)
+  }
+
+  obstacle = Obstacle {
+    violation: Violation { better: 9, worse: 15 },
+    description: "a0/lab/b0/c1 (high) is a better input than a1/rig/b0/c3 (medium)",
+  }
+
+  expect table.repair() fails obstacle
+  expect "{obstacle}" == "two locked cells contradict each other: {obstacle.description}"
+  expect table.set_grade(15, 0) fails :locked_cell("a1/rig/b0/c3 (medium)")
+}
+
+test "names are shown as they were given" {
+  table = Table.new([Axis.ordered("site", ["n/a", ""])], ["\{0}"], ["\{0}", ""])
+  expect table.describe(0) == "n/a (\{0})" and table.describe(1) == " (blank)"
+  expect Table.new([], ["ok"], ["ok"]).describe(0) == " (ok)"
+}
+
+test "each cell and each failure has the names that the model counts off" (seed: u64) {
+  model = random_model(seed, max_cells: 60, max_grades: 5)
+  var paths: List<List<Text>> = [[]]
+  for axis in model.table.axes {
+    paths = paths.flat_map(path => axis.levels.map(level => path + [level]))
+  }
+
+  var labels = List<Text>()
+  for cell, grade in model.grades() {
+    name: Text = if grade is some(number) { "g{number}" } else { "blank" }
+    labels.push("{paths[cell].join("/")} ({name})")
+    expect model.table.levels_of(cell) == paths[cell] and model.table.cell_at(paths[cell]) == cell
+    expect model.table.describe(cell) == labels[cell]
+  }
+
+  _ = model.table.repair() catch obstacle {
+    expect obstacle.description == sentence(labels, obstacle.violation)
+  }
+
+  _ = model.table.blank_ranges() catch problem {
+    expect problem.description == sentence(labels, problem.violation)
+  }
+}
+
+fn sentence(labels: [Text], pair: Violation) -> Text {
+  "{labels[pair.better]} is a better input than {labels[pair.worse]}"
 }
