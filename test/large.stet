@@ -1,6 +1,6 @@
 // Runs tables of 250,000 cells through each call. A method that's quadratic in the number of cells
 // would take minutes.
-import monotone { Axis, Table }
+import monotone { Axis, StepCost, Table }
 
 const side = 500
 
@@ -13,6 +13,7 @@ fn check(is_right: Bool, what: Str) {
 fn main() {
   check_square()
   check_hourglass()
+  check_ties()
 }
 
 fn check_square() {
@@ -56,4 +57,20 @@ fn check_hourglass() {
 
   table = Table.new([Axis.partly_ordered("site", levels, pairs)], ["low", "high"], cells)
   check(table.repair().cost == side * side / 2 - 1, "the smaller half to change")
+}
+
+// In row r, the left half has grade r + side and the right half has grade r. At the largest cost
+// each way, every grade between those is as cheap for the row, and takes as many steps.
+fn check_ties() {
+  axes = [Axis.ordered("row", numerals(side)), Axis.ordered("column", numerals(side))]
+  cells = List.filled_by(side * side, cell => {
+    "{cell / side + if cell % side < side / 2 { side } else { 0 }}"
+  })
+
+  most = u32.max_value()
+  repair = Table.new(axes, numerals(2 * side), cells, StepCost { up: most, down: most }).repair()
+  check(repair.cost == i128(most) * side * (side * side / 2), "half of the cells to move")
+  for at, cell in repair.table.cells {
+    check(cell.grade == at / side + side, "each row to take its most severe grade")
+  }
 }
