@@ -7,20 +7,41 @@ expect best_upper_side(one_link, [2, -3]) == [false, false]
 
 test "a tie goes to the upper side" { expect best_upper_side(one_link, [2, -2]) == [true, true] }
 
+fn answer(amounts: [i128], is_cut_off: [Bool], distances: [Size] = [1, 0]) -> Flow {
+  Flow { amounts, is_cut_off, distances }
+}
+
 test "the check refuses each kind of wrong answer" {
-  expect is_maximal(one_link, [3, -2], Flow { amounts: [2], is_cut_off: [true, true] })
+  expect is_maximal(one_link, [3, -2], answer([2], [true, true]))
 
   // The upper side is short, and then the lower side has excess.
-  expect not is_maximal(one_link, [2, -3], Flow { amounts: [2], is_cut_off: [true, true] })
-  expect not is_maximal(one_link, [3, -2], Flow { amounts: [2], is_cut_off: [false, false] })
+  expect not is_maximal(one_link, [2, -3], answer([2], [true, true]))
+  expect not is_maximal(one_link, [3, -2], answer([2], [false, false]))
 
   // A link leaves the upper side, flow crosses the cut, and flow goes backward.
-  expect not is_maximal(one_link, [3, -2], Flow { amounts: [0], is_cut_off: [true, false] })
-  expect not is_maximal(one_link, [1, -1], Flow { amounts: [1], is_cut_off: [false, true] })
-  expect not is_maximal(one_link, [-1, 1], Flow { amounts: [-1], is_cut_off: [true, true] })
+  expect not is_maximal(one_link, [3, -2], answer([0], [true, false]))
+  expect not is_maximal(one_link, [1, -1], answer([1], [false, true]))
+  expect not is_maximal(one_link, [-1, 1], answer([-1], [true, true]))
 
-  expect not is_maximal(one_link, [0, 0], Flow { amounts: [], is_cut_off: [true, true] })
-  expect not is_maximal(one_link, [0, 0], Flow { amounts: [0], is_cut_off: [true] })
+  expect not is_maximal(one_link, [0, 0], answer([], [true, true]))
+  expect not is_maximal(one_link, [0, 0], answer([0], [true]))
+}
+
+test "the check refuses a best side that isn't the largest, whatever distances come with it" {
+  distances: List<Size> = [each(0..3), each(0..3)]
+  expect not is_maximal(one_link, [2, -2], answer([2], [false, false], distances))
+
+  // The worse node has no flow to send back to the one that's short.
+  expect not is_maximal(one_link, [-1, 0], answer([0], [false, false], distances))
+
+  // A node that's on the upper side is no way out.
+  expect not is_maximal(one_link, [0, 1], answer([0], [false, true], distances))
+}
+
+test "the check follows the distances along a link, or back along its flow" {
+  expect is_maximal(one_link, [2, -3], answer([2], [false, false], [1, 0]))
+  expect is_maximal(one_link, [2, -3], answer([3], [false, false], [0, 1]))
+  expect not is_maximal(one_link, [2, -3], answer([2], [false, false], []))
 }
 
 type Node = Int where 0 <= it < 7

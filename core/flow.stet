@@ -6,8 +6,9 @@
 // limit.
 import ./order { Link }
 
-// How much each link carries, and which nodes have no way to send more to a node that's short.
-pub data Flow { amounts: List<i128>, is_cut_off: List<Bool> }
+// How much each link carries, and which nodes have no way to send more to a node that's short. For
+// each of the others, `distances` says how many links long the shortest such way is.
+pub data Flow { amounts: List<i128>, is_cut_off: List<Bool>, distances: List<Size> }
 
 // A link as it's seen from one of its ends. Going backward returns flow that the link carries.
 data Arc { target: Size, link: Size, is_forward: Bool }
@@ -33,7 +34,7 @@ pub fn maximum_flow(links: [Link], excesses: [i128]) -> Flow {
   }
 
   is_cut_off = network.heights.map(height => height == excesses.size)
-  Flow { amounts: take network.amounts, is_cut_off }
+  Flow { amounts: take network.amounts, is_cut_off, distances: take network.heights }
 }
 
 fn Network.new(links: [Link], excesses: [i128]) -> Network {
