@@ -125,6 +125,13 @@ pub spec fn Table.is_no_dearer(self, grading: [Size?], rival: [Size?]) -> Bool {
     or (@cost_of(grading) == @cost_of(rival) and @steps_to(grading) <= @steps_to(rival))
 }
 
+// Whether a grading is nowhere milder than its rival, if they cost the same and take as many steps.
+pub spec fn Table.wins_any_tie(self, grading: [Size?], rival: [Size?]) -> Bool {
+  @cost_of(grading) != @cost_of(rival)
+    or @steps_to(grading) != @steps_to(rival)
+    or every at in 0..@cells.size { @rise(grading, at) >= @rise(rival, at) }
+}
+
 // What it costs to change to a grading.
 pub spec fn Table.cost_of(self, grading: [Size?]) -> Int {
   range_list(0, @cells.size).sum(at => @cell_cost(grading, at))

@@ -10,7 +10,7 @@ pub module
 part meaning, proofs/monotone, proofs/repair, repair
 
 import ./axis as axis_module
-import ./core/cheapest { Goal, cell_cost, is_within, total_cost }
+import ./core/cheapest { Goal, cell_cost, is_preferred, is_within, total_cost }
 import ./core/cut { Numbers }
 import ./core/limits { Range, has_no_clash, is_clash, is_tightened }
 import ./core/order { Order, leads_on, link_leads, rises_along }

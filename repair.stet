@@ -44,6 +44,13 @@ pub fn Table.repair(self) -> Repair fails Obstacle {
     }
   }
 
+  // No repair that ties with it has a more severe grade in any cell.
+  claim if succeeds {
+    every rival: List<Size?> {
+      if @is_repair(rival) { @wins_any_tie(result.table.grading(), rival) }
+    }
+  }
+
   // A consistent table comes back untouched.
   claim if @is_sound(@grading()) {
     succeeds and identical(result.table, self) and result.cost == 0 and result.changes == []
@@ -63,7 +70,9 @@ pub fn Table.repair(self) -> Repair fails Obstacle {
   spec grading = repair.table.grading()
   proof rising_grades_are_a_repair(self, tight, grades, grading)
   prove every rival: List<Size?> {
-    if @is_repair(rival) { @is_no_dearer(grading, rival) }
+    if @is_repair(rival) {
+      @is_no_dearer(grading, rival) and @wins_any_tie(grading, rival)
+    }
   } by {
     beats_rival(self, tight, goals, scale, grades, grading, rival)
   }

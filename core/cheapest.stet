@@ -27,7 +27,7 @@ pub fn grades_for(
   claim order.is_rising(result) and is_within(old ranges, result)
   claim every rival: Numbers {
     if order.is_rising(rival.items) and is_within(old ranges, rival.items) {
-      total_cost(goals, result) <= total_cost(goals, rival.items)
+      is_preferred(goals, result, rival.items)
     }
   }
 
@@ -39,7 +39,7 @@ pub fn grades_for(
     invariant is_power_of_two(width) and is_tight(order, ranges)
     invariant are_in_blocks(order, ranges, block_starts, width)
 
-    // This is why the answer is cheapest: no round gives up anything cheaper than what it keeps.
+    // This is why the answer is the best: no round gives up anything better than what it keeps.
     invariant is_safe_narrowing(order, goals, old ranges, ranges)
 
     width /= 2
@@ -52,7 +52,7 @@ pub fn grades_for(
 
   prove every rival: Numbers {
     if order.is_rising(rival.items) and is_within(old ranges, rival.items) {
-      total_cost(goals, block_starts) <= total_cost(goals, rival.items)
+      is_preferred(goals, block_starts, rival.items)
     }
   } by {
     prove clamped(ranges, rival.items) == block_starts
@@ -78,8 +78,7 @@ fn split_ranges(order: Order, goals: [Goal], ranges: [Range], thresholds: [Int])
 
   prove every rival: Numbers {
     if order.is_rising(rival.items) {
-      total_cost(goals, clamped(halves, rival.items))
-        <= total_cost(goals, clamped(ranges, rival.items))
+      is_preferred(goals, clamped(halves, rival.items), clamped(ranges, rival.items))
     }
   } by {
     (before, after) = (clamped(ranges, rival.items), clamped(halves, rival.items))
@@ -117,6 +116,16 @@ fn split(range: Range, threshold: Int, is_upper: Bool) -> Range {
 pub spec fn is_within(ranges: [Range], grades: [Int]) -> Bool {
   grades.size == ranges.size
     and every cell, range in ranges { range.low <= grades[cell] <= range.high }
+}
+
+// Whether some grades are cheaper than a rival, or else are as cheap and nowhere milder.
+pub spec fn is_preferred(goals: [Goal], grades: [Int], rival: [Int]) -> Bool {
+  total_cost(goals, grades) < total_cost(goals, rival)
+    or (total_cost(goals, grades) == total_cost(goals, rival) and is_nowhere_below(grades, rival))
+}
+
+pub spec fn is_nowhere_below(grades: [Int], rival: [Int]) -> Bool {
+  grades.size == rival.size and every cell, grade in grades { grade >= rival[cell] }
 }
 
 pub spec fn total_cost(goals: [Goal], grades: [Int]) -> Int {

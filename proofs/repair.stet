@@ -152,11 +152,11 @@ proof fn beats_rival(
   require table.is_repair(grading), table.is_repair(rival)
   require every other: Numbers {
     if table.order.is_rising(other.items) and is_within(tight, other.items) {
-      total_cost(goals, grades) <= total_cost(goals, other.items)
+      is_preferred(goals, grades, other.items)
     }
   }
 
-  claim table.is_no_dearer(grading, rival)
+  claim table.is_no_dearer(grading, rival) and table.wins_any_tie(grading, rival)
 
   filled = Numbers { items: filled_in(table.order, rival) }
   repair_can_be_filled_in(table, tight, rival)

@@ -26,7 +26,7 @@ spec fn differences(before: [Int], after: [Int]) -> [Int] {
   range_list(0, before.size).map(cell => after[cell] - before[cell])
 }
 
-// Whether the narrow ranges lie in the wide ones, and keep something as cheap as all that they
+// Whether the narrow ranges lie in the wide ones, and keep something as good as all that they
 // lose.
 spec fn is_safe_narrowing(order: Order, goals: [Goal], wide: [Range], narrow: [Range]) -> Bool {
   wide.size == order.size
@@ -36,8 +36,7 @@ spec fn is_safe_narrowing(order: Order, goals: [Goal], wide: [Range], narrow: [R
     })
     and every rival: Numbers {
       if order.is_rising(rival.items) {
-        total_cost(goals, clamped(narrow, rival.items))
-          <= total_cost(goals, clamped(wide, rival.items))
+        is_preferred(goals, clamped(narrow, rival.items), clamped(wide, rival.items))
       }
     }
 }
