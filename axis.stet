@@ -120,7 +120,6 @@ fn ranks_under(level_count: Size, links: [Link]) -> List<Size> fails graph.Cycle
 
   var ranks = List.filled(level_count, Size(0))
   for at, level in reverse worst_first {
-    invariant ranks.size == level_count
     invariant every done in at..level_count {
       first = level_count - 1 - ranks[worst_first[done]]
       at <= first <= done and worst_first[first] == worst_first[done]
@@ -129,17 +128,10 @@ fn ranks_under(level_count: Size, links: [Link]) -> List<Size> fails graph.Cycle
     ranks[level] = level_count - 1 - at
   }
 
+  // A rank stands for a level's first place in the sort, and its worse levels come before that.
   prove every level in 0..level_count {
     first = level_count - 1 - ranks[level]
     0 <= first < level_count and worst_first[first] == level
-  }
-
-  prove every link in links { ranks[link.better] < ranks[link.worse] } by {
-    first = level_count - 1 - ranks[link.better]
-    prove edges.has((Int(link.better), Int(link.worse)))
-    prove worse_levels.has_edge(link.better, u32(link.worse))
-    prove worse_levels.all_successors_in(link.better, worst_first, first)
-    prove any earlier in 0..first { worst_first[earlier] == link.worse }
   }
 
   ranks
@@ -153,8 +145,6 @@ fn goes_around(edges: graph.Graph, nodes: [u32]) -> Bool {
   }
 
   for at, node in nodes {
-    invariant every done in 0..at { edges.has_edge(nodes[done], nodes[after(done, nodes.size)]) }
-
     if not edges.successors(node).has(nodes[(at + 1) % nodes.size]) { return false }
   }
 

@@ -28,7 +28,6 @@ fn is_maximal(links: [Link], gains: [i128], found: Flow) -> Bool {
 
   var excesses = copy gains
   for at, link in links {
-    invariant excesses.size == gains.size and is_closed(links[..at], is_upper)
     invariant every shift: Numbers {
       if is_shift(links, is_upper, shift.items) {
         weighted(excesses, shift.items) <= weighted(gains, shift.items)

@@ -32,6 +32,7 @@ proof fn ranks_rule_out_circle(
   claim not is_circle(pairs, circle)
 
   if is_circle(pairs, circle) {
+    // Each pair leads to a higher rank, so no run of pairs comes back to where it began.
     prove every pair in pairs {
       pair.0 == pair.1 or rank_named(levels, ranks, pair.0) < rank_named(levels, ranks, pair.1)
     }

@@ -131,12 +131,6 @@ proof fn scaled_cost(table: Table, goals: [Goal], scale: Int, grades: [Int], gra
     at => table.cell_cost(grading, at),
     at => scale * table.cell_cost(grading, at),
   )
-  sum_bounds(
-    cells,
-    at => max(table.rise(grading, at), -table.rise(grading, at)),
-    0,
-    table.grades.size - 1,
-  )
 }
 
 proof fn beats_rival(

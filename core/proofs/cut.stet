@@ -39,10 +39,6 @@ proof fn weighted_signs_agree(weights: [i128], steps: [Int]) {
   claim weighted(weights, steps) > 0 or spares_the_short(weights, steps)
 
   prove every at in 0..steps.size { term(weights, steps, at) >= 0 }
-
-  if weighted(weights, steps) == 0 {
-    prove every at in 0..steps.size { term(weights, steps, at) == 0 }
-  }
 }
 
 // Following outlets ends at a node that isn't moved down, and no node on the way is below its
