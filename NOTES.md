@@ -14,11 +14,15 @@
 5. A repair is refused only when two locked cells contradict each other, and then I'm told which two.
 6. A consistent table comes back untouched.
 7. A blank cell's range has every grade that keeps the table consistent, and no other.
+8. An edit changes only what I asked for, and only `unlock` takes a lock off.
+9. Valid axes, tables and names are always accepted.
+10. The names that I'm shown are those of the cells in question.
 
 ## Other rules
 - Names are compared exactly, so case and spaces matter. An axis's levels have to differ, and so do a table's grades. An axis needs a level, and a table needs a grade. A grade's name can't be empty.
 - Pairs that go in a circle are refused, with the circle's levels. Pairing a level with itself, or repeating a pair, is accepted and changes nothing.
 - A table with no axes has one cell.
+- A description shows names as they were given, with "/" between levels. So two cells can read alike if their levels have slashes in them, and a grade named "blank" reads like a blank cell. `levels_of` and `grade_name` always tell them apart.
 - `set_grade` refuses to change a locked cell until it's unlocked. A blank can be locked too, which keeps it blank. It still gets a range, and is never an obstacle.
 - Violations are sorted by their better cell and then their worse one, and locks don't hide them. Changes and blank ranges are in the order of their cells.
 - If several pairs of locked cells contradict each other, the obstacle is one of them, so unlocking it may show another.

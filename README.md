@@ -57,24 +57,30 @@ demo/main.stet goes further, with a partly ordered axis and an obstacle. Build i
 A call that's given a bad name or shape fails with an `InputError`.
 
 ## What's proved
-These hold for every table, whenever the call comes back. meaning.stet defines their terms.
+These hold for every table, whenever the call comes back. meaning.stet and axis.stet define their terms.
 - `violations` lists every violation once, and nothing else. `is_consistent` is true just when there are none.
 - A repaired table has no violations, and its locked cells and blanks are as they were.
 - `repair` fails just when two locked cells contradict each other. It then gives two that do, and no repair exists.
 - The changes and the cost that it reports are the true ones.
 - A consistent table comes back untouched, even if changes are free.
 - In a consistent table every blank gets a range, with each grade that keeps it consistent and no other.
-- The axes, the new table and `cell_at` stand for the levels, pairs, grades and cost that you gave.
+- `lock`, `unlock`, `set_grade` and `set_cost` change just what you asked for, in just that cell. `set_grade` refuses just when it would change a locked cell, and then changes nothing. No call but `unlock` takes a lock off, and none changes a locked cell's grade.
+- The axes, the new table, `cell_at` and `grade_named` stand for the levels, pairs, grades and cost that you gave.
+- `Axis.ordered`, `Table.new`, `cell_at` and `grade_named` accept all valid input, and refuse the rest. `Axis.partly_ordered` refuses bad names and every circle, and refuses good names only for a circle.
+- `levels_of` and `grade_name` give the names that lead back to the same cell and grade. `describe` and `explain` show those names, with the better cell first. So do the descriptions of an obstacle, an inconsistent table and a refused edit, each for its own cells.
+
+The four edits and `cell_at` are also proved not to panic, given numbers that are in range. The proof that every circle is refused takes the claims of Stet's `graph` library as given.
 
 ## What's checked on every call
-No repair is cheaper, and none that's as cheap takes fewer steps. That's proved to follow if each cut is a minimum one. The flow solver in core/flow.stet isn't proved, so a proved check tests each of its cuts, and panics on a wrong one. The rules above on `repair` and `violations` rely on that check too, so a bug in the solver would stop the call, and couldn't break them.
+- No repair is cheaper, none that's as cheap takes fewer steps, and none that ties on both has a more severe grade in any cell. That's proved to follow if each cut is the largest minimum one. The flow solver in core/flow.stet isn't proved, so a proved check tests each of its cuts, and panics on a wrong one. The rules above on `repair` and `violations` rely on that check too, so a bug in the solver would stop the call, and couldn't break them.
+- A circle that's reported is really in your pairs. The library that finds it doesn't claim that, so a proved check tests it, and panics on a false one. The rule above on `Axis.partly_ordered` relies on that.
 
 ## What's only tested
-- That each call finishes, and doesn't panic.
-- That the remaining ties go to the most severe grades.
-- Which inputs are refused, the edits to single cells, `grade_named`, and turning numbers back into names and messages.
+- That each call finishes, and that the other calls don't panic.
+- Which `InputError` a bad name or shape gets, and the names in it.
+- The sentence that a failure prints around its names or its description.
 
-The tests compare random tables with a model that tries every repair, and larger ones with a textbook minimum cut.
+The tests compare random tables of up to 9 cells with a model that tries every repair, and those of up to 100 with a textbook minimum cut, grade for grade and at costs up to the largest. They run random edits and repairs beside a plain list, and test/large.stet runs tables of 250,000 cells.
 
 ## Speed
 A repair takes one cut for each doubling of the number of grades. These times are from bench/main.stet, and a million cells need about half a gigabyte.
