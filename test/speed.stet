@@ -1,12 +1,35 @@
 // Checks that calls on large tables take seconds, and not minutes.
 import monotone { Axis, Table }
+import random
 import tasks
 
-// Each call needs under a tenth of this, and one that's quadratic needs several times as much.
+// Each call needs a second or so, and one that's quadratic needs up to minutes.
 const time_allowed = 10s
 
+// Each of these has about 160,000 cells.
+const shapes: List<List<Size>> = [
+  [160_000],
+  [32_000, 5],
+  [5, 32_000],
+  [3, 18_000, 3],
+  [400, 400],
+  [54, 54, 54],
+]
+
+// Some axes, and a height for each cell, which never falls as its input gets worse.
+type Layout { name: Text, axes: List<Axis>, heights: List<Int> }
+
+type Damage = upside_down | sawtooth | all_random
+
 fn main() -> u8 {
-  if repairs_upside_down_strip() { 0 } else { 1 }
+  var results: List<Bool> = [repairs_upside_down_strip()]
+  for layout in shapes.map(grid_layout) + [tree_layout(160_000)] {
+    for blank_percent in [0, 50] {
+      for damage in Damage.all { results.push(repairs(layout, damage, blank_percent)) }
+    }
+  }
+
+  if results.has(false) { 1 } else { 0 }
 }
 
 // The grades were listed the wrong way round, so they fall along both axes.
@@ -22,6 +45,26 @@ fn repairs_upside_down_strip() -> Bool {
   })
 }
 
+// With two grades a repair is a single cut, and more grades only repeat that.
+fn repairs(layout: Layout, damage: Damage, blank_percent: Int) -> Bool {
+  var rng = random.new(1)
+  height_count = (layout.heights.max() else 0) + 1
+  cells: List<Text> = layout.heights.map(height => {
+    is_high = match damage {
+      :upside_down => height * 2 < height_count
+      :sawtooth => height * 6 / height_count % 2 == 0
+      :all_random => rng.below(2) == 0
+    }
+
+    if rng.below(100) < blank_percent { "" } else if is_high { "high" } else { "low" }
+  })
+
+  table = Table.new(layout.axes, ["low", "high"], cells)
+  is_quick("repairing {layout.name}, {damage}, {blank_percent}% blank", () => {
+    if not table.repair().table.is_consistent() { panic("expected a consistent table") }
+  })
+}
+
 // Logs the call if it panics or runs out of time. Only CPU time counts, so a busy machine is fine.
 fn is_quick<E: Copy>(what: Str, call: concurrent fn() fails E) -> Bool fails E {
   limits = tasks.Limits { cpu: :total(time_allowed) }
@@ -31,6 +74,24 @@ fn is_quick<E: Copy>(what: Str, call: concurrent fn() fails E) -> Bool fails E {
   }
 
   true
+}
+
+fn grid_layout(shape: List<Size>) -> Layout {
+  var heights: List<Int> = [0]
+  for size in shape {
+    heights = heights.flat_map(height => List.filled_by(size, level => height + level))
+  }
+
+  Layout { name: "{shape}", axes: shape.map(numbered_axis), heights }
+}
+
+// One partly ordered axis, on which each level comes just before one of the next four.
+fn tree_layout(size: Size) -> Layout {
+  var rng = random.new(1)
+  levels = numerals(size)
+  pairs = List.filled_by(size - 1, at => (levels[at], levels[min(at + 1 + rng.below(4), size - 1)]))
+  axis = Axis.partly_ordered("axis", levels, pairs)
+  Layout { name: "a tree", axes: [axis], heights: List.filled_by(size, level => level) }
 }
 
 fn numbered_axis(size: Size) -> Axis { Axis.ordered("axis", numerals(size)) }
