@@ -106,7 +106,7 @@ fn order_of(axes: [Axis]) -> Order {
   claim is_order_of(axes, result)
 
   var order = Order.chain(1)
-  for axis in axes { order = order.times(axis.order) }
+  for axis in axes { order = order.times(axis.order.with_shortcuts()) }
 
   order
 }

@@ -2,6 +2,9 @@
 
 part proofs/order
 
+// Shorter jumps would double the number of shortcuts, and save little time.
+const shortest_shortcut = 7
+
 // Says that `better` comes before `worse`.
 pub data Link { better: Size, worse: Size }
 
@@ -38,6 +41,56 @@ pub fn Order.of_links(size: Size, take links: List<Link>) -> Order {
   claim result.size == size and result.links == old links
 
   Order { size, links }
+}
+
+// The same order, with more links that its paths imply, so that a long path can be crossed in a
+// logarithmic number of steps. The flow solver moves things one link at a time, and would otherwise
+// take quadratic time on a long axis.
+//
+// Each number gets at most one, which jumps 2^k - 1 links along the longest path to it. Two jumps
+// of equal length and the link after them make the next longer one, as in a skew-binary list.
+pub fn Order.with_shortcuts(self) -> Order {
+  claim result.size == @size
+  claim every a in 0..@size {
+    every b in 0..@size { result.leads(a, b) == @leads(a, b) }
+  }
+
+  var depths = List.filled(@size, 0), origins = List.filled_by(@size, at => Size(at))
+  for link in @links {
+    invariant origins.size == @size
+    invariant every at, origin in origins { origin < @size and @leads(origin, at) }
+
+    if depths[link.better] < depths[link.worse] { continue }
+
+    near = origins[link.better]
+    far = origins[near]
+    are_equal = depths[link.better] - depths[near] == depths[near] - depths[far]
+    proof leads_on(self, far, near, link.better)
+    proof leads_one_further(self, far, link.better, link.worse)
+    proof link_leads(self, link.better, link.worse)
+    origins[link.worse] = if are_equal { far } else { link.better }
+    depths[link.worse] = depths[link.better] + 1
+  }
+
+  jumps = List.filled_by(@size, worse => Link { better: origins[worse], worse })
+  shortcuts = jumps.filter(jump => depths[jump.worse] - depths[jump.better] >= shortest_shortcut)
+  widened = Order { size: @size, links: @links + shortcuts }
+  prove every link in @links { widened.leads(link.better, link.worse) } by {
+    link_leads(widened, link.better, link.worse)
+  }
+
+  prove every link in @links { @leads(link.better, link.worse) } by {
+    link_leads(self, link.better, link.worse)
+  }
+
+  prove every a in 0..@size {
+    every b in 0..@size { widened.leads(a, b) == @leads(a, b) }
+  } by {
+    if @leads(a, b) { implied_links_lead(self, widened, a, b) }
+    if widened.leads(a, b) { implied_links_lead(widened, self, a, b) }
+  }
+
+  widened
 }
 
 // The order on pairs, in which both halves have to agree. A row from this order and a column from

@@ -10,3 +10,9 @@ test "a product links each cell to its neighbors along both axes" {
 }
 
 expect pairs(Order.chain(3).reversed()) == [(2, 1), (1, 0)]
+
+test "a short chain gets no shortcuts, and a longer one gets jumps of 7, 15 and so on" {
+  expect Order.chain(7).with_shortcuts() == Order.chain(7)
+  expect pairs(Order.chain(16).with_shortcuts())
+    == pairs(Order.chain(16)) + [(0, 7), (7, 14), (0, 15)]
+}

@@ -112,6 +112,19 @@ proof fn reversal_leads(order: Order, reversal: Order, a: Int, b: Int) {
   follow(order, a, b, at => reversal.leads(at, a))
 }
 
+proof fn implied_links_lead(order: Order, other: Order, a: Int, b: Int) {
+  require order.leads(a, b), every link in order.links { other.leads(link.better, link.worse) }
+  claim other.leads(a, b)
+
+  prove every link in order.links {
+    if other.leads(a, link.better) { other.leads(a, link.worse) }
+  } by {
+    leads_on(other, a, link.better, link.worse)
+  }
+
+  follow(order, a, b, at => other.leads(a, at))
+}
+
 // These two are the kinds of link that a product has.
 spec fn is_column_step(rows: Order, width: Int, a: Int, b: Int) -> Bool {
   width > 0
