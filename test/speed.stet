@@ -22,7 +22,7 @@ type Layout { name: Text, axes: List<Axis>, heights: List<Int> }
 type Damage = upside_down | sawtooth | all_random
 
 fn main() -> u8 {
-  var results: List<Bool> = [repairs_upside_down_strip()]
+  var results: List<Bool> = [repairs_upside_down_strip(), lists_typo_among_slips()]
   for layout in shapes.map(grid_layout) + [tree_layout(160_000)] {
     for blank_percent in [0, 50] {
       for damage in Damage.all { results.push(repairs(layout, damage, blank_percent)) }
@@ -42,6 +42,24 @@ fn repairs_upside_down_strip() -> Bool {
   table = Table.new([numbered_axis(rows), numbered_axis(columns)], ["low", "high"], cells)
   is_quick("repairing an upside-down strip", () => {
     if table.repair().cost != 79_990 { panic("expected just the high cells to change") }
+  })
+}
+
+// The grade is the row plus the column, but each third cell of each second row is 2 too severe,
+// which puts it above its two neighbors. The worst corner has a typo.
+fn lists_typo_among_slips() -> Bool {
+  side = 600
+  cells = List.filled_by(side * side, cell => {
+    (row, column) = (cell / side, cell % side)
+    "{row + column + if row % 2 == 0 and column % 3 == 0 { 2 } else { 0 }}"
+  })
+
+  var table = Table.new([numbered_axis(side), numbered_axis(side)], numerals(2 * side), cells)
+  table.set_grade(side * side - 1, 0)
+  is_quick("listing a typo among slips", () => {
+    if table.violations().size != (side * side - 1) + 2 * (side * side / 6) {
+      panic("expected every cell to contradict the typo, and each slip its neighbors")
+    }
   })
 }
 
