@@ -1,5 +1,5 @@
 // Checks that calls on large tables take seconds, and not minutes.
-import monotone { Axis, Table }
+import monotone { Axis, Table, Violation }
 import random
 import tasks
 
@@ -19,6 +19,8 @@ const shapes: List<List<Size>> = [
 // Some axes, and a height for each cell, which never falls as its input gets worse.
 type Layout { name: Text, axes: List<Axis>, heights: List<Int> }
 
+fn Layout.height_count(self) -> Int { (@heights.max() else 0) + 1 }
+
 type Damage = upside_down | sawtooth | all_random
 
 fn main() -> u8 {
@@ -26,6 +28,9 @@ fn main() -> u8 {
   for layout in shapes.map(grid_layout) + [tree_layout(160_000)] {
     for blank_percent in [0, 50] {
       for damage in Damage.all { results.push(repairs(layout, damage, blank_percent)) }
+      for grade_count in [3, layout.height_count()] {
+        results.push(lists_violations(layout, grade_count, blank_percent))
+      }
     }
   }
 
@@ -66,7 +71,7 @@ fn lists_typo_among_slips() -> Bool {
 // With two grades a repair is a single cut, and more grades only repeat that.
 fn repairs(layout: Layout, damage: Damage, blank_percent: Int) -> Bool {
   var rng = random.new(1)
-  height_count = (layout.heights.max() else 0) + 1
+  height_count = layout.height_count()
   cells: List<Text> = layout.heights.map(height => {
     is_high = match damage {
       :upside_down => height * 2 < height_count
@@ -80,6 +85,27 @@ fn repairs(layout: Layout, damage: Damage, blank_percent: Int) -> Bool {
   table = Table.new(layout.axes, ["low", "high"], cells)
   is_quick("repairing {layout.name}, {damage}, {blank_percent}% blank", () => {
     if not table.repair().table.is_consistent() { panic("expected a consistent table") }
+  })
+}
+
+// Small slips all over and a few typos make only a few violations for each cell.
+fn lists_violations(layout: Layout, grade_count: Size, blank_percent: Int) -> Bool {
+  var rng = random.new(1)
+  height_count = layout.height_count()
+  var cells: List<Text> = layout.heights.map(height => {
+    slipped = (height + rng.below(3) - 1).clamp(0, height_count - 1)
+    if rng.below(100) < blank_percent { "" } else { "{slipped * grade_count / height_count}" }
+  })
+
+  for _ in 0..3 { cells[rng.below(cells.size)] = "{rng.below(grade_count)}" }
+  cells[0] = "{grade_count - 1}"
+  cells[cells.size - 1] = "0"
+
+  table = Table.new(layout.axes, numerals(grade_count), cells)
+  is_quick("listing {layout.name}, {grade_count} grades, {blank_percent}% blank", () => {
+    if not table.violations().has(Violation { better: 0, worse: cells.size - 1 }) {
+      panic("expected the corners to contradict each other")
+    }
   })
 }
 
