@@ -1,5 +1,5 @@
 // Lists the pairs of cells whose ranges contradict each other.
-import ./limits { Range, Violation, is_clash }
+import ./limits { Range, Violation, is_clash, mirrored }
 import ./order { Order, follow, leads_on, leads_one_further, link_leads, rises_along }
 
 // Returns each pair once, in order.
@@ -7,6 +7,9 @@ import ./order { Order, follow, leads_on, leads_one_further, link_leads, rises_a
 // `trend` is any consistent grading. In every violation, the better cell is above the trend or the
 // worse cell is below it, so only those cells need a search. Searching from every cell would take
 // quadratic time for a single typo in the table's last corner.
+//
+// That typo would still draw the search from each small slip across the whole table. So the cells
+// that reach farthest go first, and are then set aside.
 pub fn find_all(order: Order, ranges: [Range], trend: [Int]) -> List<Violation> {
   proved require ranges.size == order.size and order.is_rising(trend)
   claim every pair in result { is_clash(order, ranges, pair.better, pair.worse) }
@@ -16,17 +19,43 @@ pub fn find_all(order: Order, ranges: [Range], trend: [Int]) -> List<Violation> 
 
   claim every at in 1..result.size { result[at - 1] < result[at] }
 
-  var found = find_above_trend(order, ranges, trend)
-  too_mild = find_above_trend(order.reversed(), limits.mirrored(ranges), trend.map(grade => -grade))
-  prove every pair: Violation {
-    if is_clash(order, ranges, pair.better, pair.worse) {
-      found.has(pair) or too_mild.has(swapped(pair))
+  // A cell that's too mild is too severe when the order and the grades are both upside down.
+  too_severe = Search.new(order, ranges, trend)
+  too_mild = Search.new(order.reversed(), mirrored(ranges), trend.map(grade => -grade))
+
+  var found = List<Violation>(), left = copy ranges, least_reach = order.size
+  loop {
+    invariant is_widening(ranges, left)
+    invariant every pair in found { is_clash(order, ranges, pair.better, pair.worse) }
+    invariant every pair: Violation {
+      if is_clash(order, ranges, pair.better, pair.worse) {
+        found.has(pair) or is_clash(order, left, pair.better, pair.worse)
+      }
     }
-  } by {
-    rises_along(order, trend, pair.better, pair.worse)
+
+    least_reach /= 8
+    found.append(too_severe.set_aside(edit left, least_reach))
+
+    spec between = left
+    var upside_down = mirrored(left)
+    backward = too_mild.set_aside(edit upside_down, least_reach)
+    left = mirrored(upside_down)
+    prove every pair: Violation {
+      if is_clash(order, between, pair.better, pair.worse) {
+        backward.has(swapped(pair)) or is_clash(order, left, pair.better, pair.worse)
+      }
+    }
+
+    found.append(backward.map(swapped))
+    if least_reach == 0 { break }
   }
 
-  found.append(too_mild.map(swapped))
+  // Every range now includes the trend, so no clash is left.
+  prove every pair: Violation { not is_clash(order, left, pair.better, pair.worse) } by {
+    if is_clash(order, left, pair.better, pair.worse) {
+      rises_along(order, trend, pair.better, pair.worse)
+    }
+  }
 
   found.sort()
   found.dedup()
@@ -35,47 +64,113 @@ pub fn find_all(order: Order, ranges: [Range], trend: [Int]) -> List<Violation> 
 
 fn swapped(pair: Violation) -> Violation { Violation { better: pair.worse, worse: pair.better } }
 
-// The violations whose better cell is above the trend.
-fn find_above_trend(order: Order, ranges: [Range], trend: [Int]) -> List<Violation> {
-  proved require ranges.size == order.size and trend.size == order.size
-  claim every pair in result { is_clash(order, ranges, pair.better, pair.worse) }
+// Finds the violations whose better cell is above the trend.
+type Search {
+  order: Order,
+  trend: List<Int>,
+  successors: List<List<Size>>,
+
+  // How many cells the search from each would visit if no other cell were below the trend. Only
+  // speed depends on these.
+  reaches: List<Size>,
+}
+  claim @order.is_rising(@trend) and @order.has_successors(@successors)
+
+fn Search.new(take order: Order, ranges: [Range], take trend: List<Int>) -> Search {
+  proved require ranges.size == order.size and order.is_rising(trend)
+  claim identical(result.order, old order) and result.trend == old trend
+
+  successors = order.successors()
+  ceilings = ceilings_of(order, ranges)
+  bounds = List.filled_by(order.size, cell => max(ceilings[cell], trend[cell]))
+  var reaches = List.filled(order.size, Size(0))
+  for cell, range in ranges {
+    if range.low > trend[cell] {
+      reaches[cell] = region_under(proof_only(order), successors, bounds, cell, range.low).size
+    }
+  }
+
+  Search { order, trend, successors, reaches }
+}
+
+// Searches from each cell that's above the trend and reaches at least that far. It then widens
+// their ranges to the trend, so that they draw no later search.
+fn Search.set_aside(self, edit ranges: List<Range>, least_reach: Size) -> List<Violation> {
+  proved require ranges.size == @order.size
+  claim is_widening(old ranges, ranges)
+  claim every pair in result { is_clash(@order, old ranges, pair.better, pair.worse) }
   claim every pair: Violation {
-    if is_clash(order, ranges, pair.better, pair.worse)
-        and ranges[pair.better].low > trend[pair.better] {
+    if is_clash(@order, old ranges, pair.better, pair.worse) {
+      result.has(pair) or is_clash(@order, ranges, pair.better, pair.worse)
+    }
+  }
+
+  claim if least_reach == 0 {
+    every cell, range in ranges { range.low <= @trend[cell] }
+  }
+
+  is_due = List.filled_by(ranges.size, cell => {
+    ranges[cell].low > @trend[cell] and @reaches[cell] >= least_reach
+  })
+
+  if not is_due.has(true) { return [] }
+
+  found = @find_from(ranges, is_due)
+  ranges = List.filled_by(ranges.size, cell => {
+    if is_due[cell] { Range { ..ranges[cell], low: @trend[cell] } } else { ranges[cell] }
+  })
+
+  found
+}
+
+// The violations whose better cell is due.
+fn Search.find_from(self, ranges: [Range], is_due: [Bool]) -> List<Violation> {
+  proved require ranges.size == @order.size and is_due.size == @order.size
+  claim every pair in result { is_clash(@order, ranges, pair.better, pair.worse) }
+  claim every pair: Violation {
+    if is_clash(@order, ranges, pair.better, pair.worse) and is_due[pair.better] {
       result.has(pair)
     }
   }
 
-  successors = order.successors()
-  ceiling_cells = limits.ceiling_cells(order, ranges)
-  ceilings = ceiling_cells.map(cell => ranges[cell].high)
-  prove every link in order.links { ceilings[link.better] <= ceilings[link.worse] } by {
-    leads_on(order, link.better, link.worse, ceiling_cells[link.worse])
-  }
-
+  ceilings = ceilings_of(@order, ranges)
   var found = List<Violation>()
   for better, range in ranges {
-    invariant every pair in found { is_clash(order, ranges, pair.better, pair.worse) }
+    invariant every pair in found { is_clash(@order, ranges, pair.better, pair.worse) }
     invariant every pair: Violation {
       if pair.better < better
-          and is_clash(order, ranges, pair.better, pair.worse)
-          and ranges[pair.better].low > trend[pair.better] {
+          and is_clash(@order, ranges, pair.better, pair.worse)
+          and is_due[pair.better] {
         found.has(pair)
       }
     }
 
-    if range.low <= trend[better] { continue }
+    if not is_due[better] { continue }
 
-    region = region_under(proof_only(order), successors, ceilings, better, range.low)
+    region = region_under(proof_only(@order), @successors, ceilings, better, range.low)
     milder = region.filter(cell => ranges[cell].high < range.low)
-    prove every worse in 0..order.size {
-      if is_clash(order, ranges, better, worse) { milder.has(worse) }
+    prove every worse in 0..@order.size {
+      if is_clash(@order, ranges, better, worse) { milder.has(worse) }
     }
 
     found.append(milder.map(worse => Violation { better, worse }))
   }
 
   found
+}
+
+// For each cell, the lowest `high` among itself and the cells after it.
+fn ceilings_of(order: Order, ranges: [Range]) -> List<Int> {
+  proved require ranges.size == order.size
+  claim order.is_rising(result) and every cell, range in ranges { result[cell] <= range.high }
+
+  ceiling_cells = limits.ceiling_cells(order, ranges)
+  ceilings = ceiling_cells.map(cell => ranges[cell].high)
+  prove every link in order.links { ceilings[link.better] <= ceilings[link.worse] } by {
+    leads_on(order, link.better, link.worse, ceiling_cells[link.worse])
+  }
+
+  ceilings
 }
 
 // Finds `start` and the cells after it whose ceilings are below a grade. A cell with a higher
@@ -140,4 +235,11 @@ fn region_under(
   }
 
   region
+}
+
+// Whether each range includes the one that it was before.
+spec fn is_widening(before: [Range], after: [Range]) -> Bool {
+  after.size == before.size and every cell, range in after {
+    range.low <= before[cell].low and before[cell].high <= range.high
+  }
 }
