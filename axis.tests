@@ -32,6 +32,11 @@ test "an order can't go in a circle" {
 
 expect Axis.partly_ordered("site", ["a"], [("a", "a")]).order.links == []
 
+test "repeating a pair changes nothing" {
+  once = Axis.partly_ordered("site", ["lab", "rig"], [("lab", "rig")])
+  expect Axis.partly_ordered("site", ["lab", "rig"], [("lab", "rig"), ("lab", "rig")]) == once
+}
+
 type Level = Size where it < 5
 
 test "pairs are refused just when they go in a circle, which is named" (picks: [(Level, Level)]) {
