@@ -69,6 +69,15 @@ test "pairs are refused just when they go in a circle, which is named" (picks: [
   }
 }
 
+test "an axis depends just on which different levels are paired" (picks: [(Level, Level)]) {
+  // The order isn't that of the list, and no pair goes against it.
+  levels: List<Text> = ["c", "e", "a", "d", "b"]
+  given: List<(Text, Text)> =
+    picks.map(((a, b)) => (min(levels[a], levels[b]), max(levels[a], levels[b])))
+  tidied = Set.of(given).keys().filter(((better, worse)) => better != worse).sorted()
+  expect Axis.partly_ordered("site", levels, given) == Axis.partly_ordered("site", levels, tidied)
+}
+
 test "a circle's check refuses a false one" {
   edges = graph.Graph.of_lists([[1], [2], [0, 1]])
   expect goes_around(edges, [0, 1, 2]) and goes_around(edges, [2, 1])
