@@ -20,7 +20,7 @@
 
 ## Other rules
 - Names are compared exactly, so case and spaces matter. An axis's levels have to differ, and so do a table's grades. An axis needs a level, and a table needs a grade. A grade's name can't be empty.
-- Pairs that go in a circle are refused, with the circle's levels. Pairing a level with itself, or repeating a pair, is accepted and changes nothing.
+- Pairs that go in a circle are refused, with the circle's levels. Pairing a level with itself, repeating a pair or listing the pairs in another order is accepted and changes nothing. A pair that already follows from the others changes no violation, repair or range, but `==` tells the two axes apart.
 - A table with no axes has one cell.
 - A description shows names as they were given, with "/" between levels. So two cells can read alike if their levels have slashes in them, and a grade named "blank" reads like a blank cell. `levels_of` and `grade_name` always tell them apart.
 - `set_grade` refuses to change a locked cell until it's unlocked. A blank can be locked too, which keeps it blank. It still gets a range, and is never an obstacle.

@@ -74,8 +74,7 @@ pub fn Axis.partly_ordered(name: Str, levels: [Text], pairs: [(Text, Text)]) -> 
     links.push(Link { better: axis.position_of(better), worse: axis.position_of(worse) })
   }
 
-  // Pairing a level with itself says nothing.
-  links.retain(link => link.better != link.worse)
+  links = tidied(links)
   ranks = ranks_under(levels.size, links) catch circle {
     fail :circular_order(name, circle.nodes.map(level => levels[level]))
   }
@@ -95,6 +94,17 @@ pub fn Axis.position_of(self, level: Str) -> Size fails InputError {
   claim if succeeds { result < @levels.size and @levels[result] == level }
 
   @positions.get(level) else fail :unknown_level(@name, level)
+}
+
+// Pairing a level with itself says nothing, and nor does a pair's place in the list, or a repeat.
+fn tidied(links: [Link]) -> List<Link> {
+  claim every link in result { link.better != link.worse and links.has(link) }
+  claim every link in links { link.better == link.worse or result.has(link) }
+
+  var kept = links.filter(link => link.better != link.worse)
+  kept.sort()
+  kept.dedup()
+  kept
 }
 
 // Numbers the levels so that every link leads to a higher number. A circle is refused because it's

@@ -8,6 +8,8 @@ const shortest_shortcut = 7
 // Says that `better` comes before `worse`.
 pub data Link { better: Size, worse: Size }
 
+Link is Ordered
+
 // One number comes before another if a path of links leads from it to the other.
 //
 // The constructors list the links so that one pass over them carries a value as far as it can go.
