@@ -59,7 +59,6 @@ pub fn Order.with_shortcuts(self) -> Order {
 
   var depths = List.filled(@size, 0), origins = List.filled_by(@size, at => Size(at))
   for link in @links {
-    invariant origins.size == @size
     invariant every at, origin in origins { origin < @size and @leads(origin, at) }
 
     if depths[link.better] < depths[link.worse] { continue }
@@ -69,7 +68,6 @@ pub fn Order.with_shortcuts(self) -> Order {
     are_equal = depths[link.better] - depths[near] == depths[near] - depths[far]
     proof leads_on(self, far, near, link.better)
     proof leads_one_further(self, far, link.better, link.worse)
-    proof link_leads(self, link.better, link.worse)
     origins[link.worse] = if are_equal { far } else { link.better }
     depths[link.worse] = depths[link.better] + 1
   }
@@ -77,18 +75,13 @@ pub fn Order.with_shortcuts(self) -> Order {
   jumps = List.filled_by(@size, worse => Link { better: origins[worse], worse })
   shortcuts = jumps.filter(jump => depths[jump.worse] - depths[jump.better] >= shortest_shortcut)
   widened = Order { size: @size, links: @links + shortcuts }
-  prove every link in @links { widened.leads(link.better, link.worse) } by {
-    link_leads(widened, link.better, link.worse)
-  }
 
-  prove every link in @links { @leads(link.better, link.worse) } by {
-    link_leads(self, link.better, link.worse)
-  }
-
+  // Each link of one order is a path in the other.
+  prove every link in @links { widened.leads(link.better, link.worse) }
+  prove every link in @links { @leads(link.better, link.worse) }
   prove every a in 0..@size {
     every b in 0..@size { widened.leads(a, b) == @leads(a, b) }
   } by {
-    if @leads(a, b) { implied_links_lead(self, widened, a, b) }
     if widened.leads(a, b) { implied_links_lead(widened, self, a, b) }
   }
 

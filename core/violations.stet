@@ -136,7 +136,6 @@ fn Search.find_from(self, ranges: [Range], is_due: [Bool]) -> List<Violation> {
   ceilings = ceilings_of(@order, ranges)
   var found = List<Violation>()
   for better, range in ranges {
-    invariant every pair in found { is_clash(@order, ranges, pair.better, pair.worse) }
     invariant every pair: Violation {
       if pair.better < better
           and is_clash(@order, ranges, pair.better, pair.worse)
