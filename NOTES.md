@@ -5,6 +5,9 @@
 - **Which repair, when several are cheapest?** The one with the fewest steps of change, and among those the one with the most severe grades, since understating a risk is usually the worse mistake.
 - **Does a repair fill in blank cells?** No. They stay blank, and the caller picks from their ranges.
 - **What is a blank cell's range in an inconsistent table?** No grade would make that table consistent, so the call fails with a violation. Ask the repaired table.
+- **Should any picks from the blanks' ranges fit together?** Here each range supposes that the other blanks stay blank. In the row low, blank, blank, high, both blanks get low to high, but picking high and then low makes a violation.
+- **Should a description quote or escape names?** Here it shows them as they were given, with "/" between levels. So the cells ("x/y", "z") and ("x", "y/z") read alike, and a grade named "blank" reads like a blank cell. `levels_of` and `grade_name` always tell them apart.
+- **Should `violations` have a limit?** Here it lists them all, so a large, badly scrambled table can use up the machine's memory.
 
 ## Rules that must always hold
 1. Every pair of cells in which the better input has the worse grade is listed, and no other pair is.
@@ -22,7 +25,6 @@
 - Names are compared exactly, so case and spaces matter. An axis's levels have to differ, and so do a table's grades. An axis needs a level, and a table needs a grade. A grade's name can't be empty.
 - Pairs that go in a circle are refused, with the circle's levels. Pairing a level with itself, repeating a pair or listing the pairs in another order is accepted and changes nothing. A pair that already follows from the others changes no violation, repair or range, but `==` tells the two axes apart.
 - A table with no axes has one cell.
-- A description shows names as they were given, with "/" between levels. So two cells can read alike if their levels have slashes in them, and a grade named "blank" reads like a blank cell. `levels_of` and `grade_name` always tell them apart.
 - `set_grade` refuses to change a locked cell until it's unlocked. A blank can be locked too, which keeps it blank. It still gets a range, and is never an obstacle.
 - Violations are sorted by their better cell and then their worse one, and locks don't hide them. Changes and blank ranges are in the order of their cells.
 - If several pairs of locked cells contradict each other, the obstacle is one of them, so unlocking it may show another.

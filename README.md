@@ -52,7 +52,7 @@ demo/main.stet goes further, with a partly ordered axis and an obstacle. Build i
 | `is_consistent()` | Says whether the table has no violations. |
 | `violations()` | Lists each pair of cells, neighbors or not, in which one is at least as good on every axis and yet has a more severe grade. |
 | `repair()` | Returns the repaired table, its changes and their cost, or fails with an `Obstacle`. Blanks stay blank. Of several cheapest repairs, it picks the fewest steps, and then the most severe grades. |
-| `blank_ranges()` | Gives each blank's lowest and highest grade, supposing that the other blanks stay blank. It fails with `Inconsistent` if the table has a violation, so repair it first. |
+| `blank_ranges()` | Gives each blank's lowest and highest grade, supposing that the other blanks stay blank, so ask again after you fill one. It fails with `Inconsistent` if the table has a violation, so repair it first. |
 
 A call that's given a bad name or shape fails with an `InputError`.
 
@@ -63,7 +63,7 @@ These hold for every table, whenever the call comes back. meaning.stet and axis.
 - `repair` fails just when two locked cells contradict each other. It then gives two that do, and no repair exists.
 - The changes and the cost that it reports are the true ones.
 - A consistent table comes back untouched, even if changes are free.
-- In a consistent table every blank gets a range, with each grade that keeps it consistent and no other.
+- In a consistent table every blank gets a range, with each grade that keeps it consistent and no other, while the other blanks stay blank.
 - `lock`, `unlock`, `set_grade` and `set_cost` change just what you asked for, in just that cell. `set_grade` refuses just when it would change a locked cell, and then changes nothing. No call but `unlock` takes a lock off, and none changes a locked cell's grade.
 - The axes, the new table, `cell_at` and `grade_named` stand for the levels, pairs, grades and cost that you gave.
 - `Axis.ordered`, `Table.new`, `cell_at` and `grade_named` accept all valid input, and refuse the rest. `Axis.partly_ordered` refuses bad names and every circle, and refuses good names only for a circle.
@@ -76,18 +76,21 @@ The four edits and `cell_at` are also proved not to panic, given numbers that ar
 - A circle that's reported is really in your pairs. The library that finds it doesn't claim that, so a proved check tests it, and panics on a false one. The rule above on `Axis.partly_ordered` relies on that.
 
 ## What's only tested
-- That each call finishes, and that the other calls don't panic.
+- That each call finishes, how long it takes, and that the other calls don't panic.
 - Which `InputError` a bad name or shape gets, and the names in it.
+- That the same pairs give equal axes, in any order and with any repeats.
 - The sentence that a failure prints around its names or its description.
 
-The tests compare random tables of up to 9 cells with a model that tries every repair, and those of up to 100 with a textbook minimum cut, grade for grade and at costs up to the largest. They run random edits and repairs beside a plain list, and test/large.stet runs tables of 250,000 cells.
+The tests compare random tables of up to 9 cells with a model that tries every repair, and those of up to 100 with a textbook minimum cut, grade for grade and at costs up to the largest. They run random edits and repairs beside a plain list, and test/large.stet runs tables of 250,000 cells. test/speed.stet limits the time that `repair` and `violations` take on large tables of many shapes.
 
 ## Speed
-A repair takes one cut for each doubling of the number of grades. These times are from bench/main.stet, and a million cells need about half a gigabyte.
+A repair takes one cut for each doubling of the number of grades. bench/main.stet measures times like these, and a million cells need about half a gigabyte.
 
 | Table | A few typos, or small slips all over | All random, 5 grades | All random, 1,000 grades |
 |-|-|-|-|
-| 300 × 300 | under 0.1 s | 0.1 s | 1 s |
-| 1,000 × 1,000 | under 2 s | under 10 s | about a minute |
+| 300 × 300 | 0.1 s | 0.2 s | 2 s |
+| 1,000 × 1,000 | under 3 s | under 10 s | about a minute |
 
-`violations` takes about as long as a repair, and then up to one pass over the table for each cell that's out of line. A badly scrambled table has a quadratic number of violations, so for a large one, look at the repair's changes instead.
+A long, narrow table takes up to a few times as long as a square one. A partly ordered axis of tens of thousands of levels can be much slower, if it's made of long strands with pairs across them: 90,000 such levels, graded upside down, take about 8 s. If it's really a grid, give it as two axes.
+
+`violations` takes about as long as a repair, and then usually about a second for each million that it lists. At worst it takes a pass or two over the table for each cell that's out of line. A badly scrambled table has a quadratic number of violations, and all of them are held in memory: a random 100 × 100 table has ten million. So for a large one, look at the repair's changes instead.
