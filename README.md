@@ -91,6 +91,6 @@ A repair takes one cut for each doubling of the number of grades. bench/main.ste
 | 300 × 300 | 0.1 s | 0.2 s | 2 s |
 | 1,000 × 1,000 | under 3 s | under 10 s | about a minute |
 
-A long, narrow table takes up to a few times as long as a square one. A partly ordered axis of tens of thousands of levels can be much slower, if it's made of long strands with pairs across them: 90,000 such levels, graded upside down, take about 8 s. If it's really a grid, give it as two axes.
+A long, narrow table takes up to a few times as long as a square one. A partly ordered axis of tens of thousands of levels can be much slower, if it's made of long strands with pairs across them: 90,000 such levels, graded upside down, can take over 10 s. If it's really a grid, give it as two axes.
 
 `violations` takes about as long as a repair, and then usually about a second for each million that it lists. At worst it takes a pass or two over the table for each cell that's out of line. A badly scrambled table has a quadratic number of violations, and all of them are held in memory: a random 100 × 100 table has ten million. So for a large one, look at the repair's changes instead.
