@@ -11,6 +11,7 @@ pub type InputError =
   | wrong_cell_count(level_counts: List<Size>, given: Size)
   | wrong_level_count(axis_count: Size, given: Size)
   | locked_cell(description: Text)
+  | floor_above_ceiling(description: Text, floor: Text, ceiling: Text)
 
 InputError is Shown {
   fn text(self) -> Text {
@@ -29,6 +30,8 @@ InputError is Shown {
       :wrong_level_count(axis_count, given) =>
         "a cell of this table has {axis_count.with_noun("level", "levels")}, and not {given}"
       :locked_cell(description) => "the cell {description} is locked"
+      :floor_above_ceiling(description, floor, ceiling) =>
+        "the cell {description} can't have the floor {floor} above the ceiling {ceiling}"
     }
   }
 }

@@ -32,6 +32,8 @@ pub spec fn are_levels_on(axes: [Axis], levels: [Text]) -> Bool {
 pub spec fn is_read_from(name: Str, grades: [Text], cost: StepCost, cell: Cell) -> Bool {
   not cell.is_locked
     and cell.cost == cost
+    and cell.floor is none
+    and cell.ceiling is none
     and if cell.grade is some(grade) {
       grade < grades.size and grades[grade] == name
     } else {
@@ -178,7 +180,7 @@ pub spec fn Table.is_change_to(self, grading: [Size?], change: Change) -> Bool {
 pub spec fn Table.is_regrading_of(self, other: Table) -> Bool {
   identical(@axes, other.axes)
     and @grades == other.grades
-    and @cells.size == other.cells.size
+    and @has_bounds_of(other)
     and every at, cell in @cells {
       cell.is_locked == other.cells[at].is_locked and cell.cost == other.cells[at].cost
     }
@@ -199,4 +201,37 @@ pub spec fn Table.keeps_locks_of(self, earlier: Table) -> Bool {
     and every at, was in earlier.cells {
       if was.is_locked { @cells[at].is_locked and @cells[at].grade == was.grade }
     }
+}
+
+// Whether each cell has the same floor and ceiling as in another table.
+pub spec fn Table.has_bounds_of(self, other: Table) -> Bool {
+  @cells.size == other.cells.size and every at, cell in @cells {
+    cell.floor == other.cells[at].floor and cell.ceiling == other.cells[at].ceiling
+  }
+}
+
+// Whether a floor isn't above a ceiling.
+pub spec fn are_in_order(floor: Size?, ceiling: Size?) -> Bool {
+  floor is not some(low) or ceiling is not some(high) or low <= high
+}
+
+pub spec fn has_valid_bounds(cell: Cell, grade_count: Int) -> Bool {
+  (cell.floor is not some(floor) or floor < grade_count)
+    and (cell.ceiling is not some(ceiling) or ceiling < grade_count)
+    and are_in_order(cell.floor, cell.ceiling)
+}
+
+// Whether an error names this cell, and the floor and ceiling that it can't have together.
+pub spec fn Table.is_refusal_of(
+  self,
+  cell: Int,
+  floor: Size?,
+  ceiling: Size?,
+  problem: InputError,
+) -> Bool {
+  problem is :floor_above_ceiling(description, floor_name, ceiling_name)
+    and 0 <= cell < @cells.size
+    and description == @description_of(cell)
+    and (floor is some(low) and low < @grades.size and floor_name == @grades[low])
+    and (ceiling is some(high) and high < @grades.size and ceiling_name == @grades[high])
 }

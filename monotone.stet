@@ -7,7 +7,7 @@
 
 pub module
 
-part meaning, proofs/monotone, proofs/repair, repair
+part bounds, meaning, proofs/monotone, proofs/repair, repair
 
 import ./axis as axis_module
 import ./core/cheapest { Goal, cell_cost, is_preferred, is_within, total_cost }
@@ -25,8 +25,15 @@ pub type Violation = limits.Violation
 // What it costs to move a cell by one grade. A step up makes it more severe.
 pub data StepCost { up: u32 = 1, down: u32 = 1 }
 
-// A cell with no grade is blank.
-pub data Cell { grade: Size?, is_locked: Bool, cost: StepCost }
+// A cell with no grade is blank. `floor` and `ceiling` are the bounds that are set at this cell,
+// and those of other cells may bind it too.
+pub data Cell {
+  grade: Size?,
+  is_locked: Bool,
+  cost: StepCost,
+  floor: Size? = none,
+  ceiling: Size? = none,
+}
 
 pub type Table {
   pub readonly axes: List<Axis>,
@@ -36,9 +43,11 @@ pub type Table {
 }
   claim are_grades(@grades)
     and every cell in @cells { cell.grade is not some(grade) or grade < @grades.size }
+  claim every cell in @cells { has_valid_bounds(cell, @grades.size) }
   claim @order.size == @cells.size and is_order_of(@axes, @order)
   // Only `unlock` lets a locked cell change. This covers any method that's added later.
   claim every pub method except [unlock] { @keeps_locks_of(old self) }
+  claim every pub method except [set_floor, set_ceiling] { @has_bounds_of(old self) }
 
 Table is Equal
 
@@ -54,7 +63,7 @@ Inconsistent is Shown {
 }
 
 // `grades` goes from the mildest to the most severe. `cells` has the name of each cell's grade, row
-// by row, or "" for a blank. Every cell starts unlocked, with the same cost.
+// by row, or "" for a blank. Every cell starts unlocked, with the same cost and no bounds.
 pub fn Table.new(
   take axes: List<Axis>,
   take grades: List<Text>,

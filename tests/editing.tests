@@ -4,9 +4,19 @@ import ./examples { grid }
 
 type At = Size where it < 4
 type Grade = Size where it < 3
-type Step = set_grade(At, Grade?) | set_cost(At, StepCost) | lock(At) | unlock(At) | repair
 
-test "a table holds just the grades, locks and costs that it was given" (steps: List<Step>) {
+type Step =
+  | set_grade(At, Grade?)
+  | set_cost(At, StepCost)
+  | set_floor(At, Grade?)
+  | set_ceiling(At, Grade?)
+  | lock(At)
+  | unlock(At)
+  | repair
+
+test "a table holds just the grades, locks, costs and bounds that it was given" (
+  steps: List<Step>,
+) {
   var table = grid("hm/.l")
   var asked = [some(Size(2)), 1, none, 0].map(grade => Cell {
     grade,
@@ -25,6 +35,18 @@ test "a table holds just the grades, locks and costs that it was given" (steps: 
       :set_cost(at, cost) => {
         table.set_cost(at, cost)
         asked[at].cost = cost
+      }
+      :set_floor(at, floor) => if (floor else 0) > (asked[at].ceiling else 2) {
+        expect table.set_floor(at, floor) fails :floor_above_ceiling(_, _, _)
+      } else {
+        table.set_floor(at, floor)
+        asked[at].floor = floor
+      }
+      :set_ceiling(at, ceiling) => if (asked[at].floor else 0) > (ceiling else 2) {
+        expect table.set_ceiling(at, ceiling) fails :floor_above_ceiling(_, _, _)
+      } else {
+        table.set_ceiling(at, ceiling)
+        asked[at].ceiling = ceiling
       }
       :lock(at) => {
         table.lock(at)

@@ -1,13 +1,25 @@
 // Small tables for the tests to share.
 import monotone { Axis, StepCost, Table }
 
+pub const low: Size = 0
+pub const medium: Size = 1
+pub const high: Size = 2
+
 // The letters l, m and h are the grades low, medium and high. A dot is a blank, a capital is
 // locked, and a slash ends a row. The rows are named r0, r1 and so on, and the columns c0, c1.
 pub fn grid(picture: Str, cost: StepCost = StepCost {}) -> Table {
   rows = picture.split('/').list()
+  axes = [numbered_axis("r", rows.size), numbered_axis("c", rows[0].size)]
+  drawn(axes, picture, cost)
+}
+
+// Three cells on one axis, whose levels are a, b and c.
+pub fn row(picture: Str) -> Table { drawn([Axis.ordered("level", ["a", "b", "c"])], picture) }
+
+pub fn drawn(axes: [Axis], picture: Str, cost: StepCost = StepCost {}) -> Table {
   letters = picture.replace("/", "").char_list()
   var table = Table.new(
-    [numbered_axis("r", rows.size), numbered_axis("c", rows[0].size)],
+    axes,
     ["low", "medium", "high"],
     letters.map(letter => grade_for(letter.lower_ascii())),
     cost,

@@ -20,6 +20,8 @@ test "a table's errors say what's wrong" {
   expect shown(:wrong_cell_count([2, 3], 1)) == "a table of shape [2, 3] can't have 1 cell"
   expect shown(:wrong_level_count(2, 3)) == "a cell of this table has 2 levels, and not 3"
   expect shown(:locked_cell("rare (low)")) == "the cell rare (low) is locked"
+  expect shown(:floor_above_ceiling("rare (low)", "high", "medium"))
+    == "the cell rare (low) can't have the floor high above the ceiling medium"
 }
 
 test "an inconsistent table's failure names both cells" {
