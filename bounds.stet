@@ -2,6 +2,15 @@
 // every cell with a better input.
 part of monotone
 
+// A floor or a ceiling, and the cell that sets it.
+pub data Bound { grade: Size, set_at: Size }
+
+// A cell whose grade is outside the bounds that bind it, or which they leave no grade at all. It
+// has the strictest floor and the strictest ceiling among those, whether or not they're at fault.
+pub data Breach { cell: Size, floor: Bound?, ceiling: Bound? }
+
+type Fault = no_grade_fits(Bound, Bound) | below(Bound) | above(Bound)
+
 // Sets the mildest grade that's allowed, or clears it. The cell's grade stays as it is.
 pub fn Table.set_floor(edit self, cell: Size, floor: Size?) fails InputError {
   require cell < @cells.size
@@ -38,4 +47,68 @@ fn Table.check_bounds(self, cell: Size, floor: Size?, ceiling: Size?) fails Inpu
   if floor is some(low) and ceiling is some(high) and low > high {
     fail :floor_above_ceiling(@describe(cell), @grades[low], @grades[high])
   }
+}
+
+// Every cell that's in breach, in order.
+pub fn Table.breaches(self) -> List<Breach> {
+  claim result.map(breach => Int(breach.cell))
+    == range_list(0, @cells.size).filter(cell => @is_in_breach(@grading(), cell))
+  claim every breach in result { @has_strictest_bounds(breach) }
+
+  // A missing bound lies outside the grades, so that it loses even to one that rules nothing out.
+  ranges =
+    @cells.map(cell => Range { low: cell.floor else -1, high: cell.ceiling else @grades.size })
+  floors = limits.floor_cells(@order, ranges)
+  ceilings = limits.ceiling_cells(@order, ranges)
+
+  var breaches = List<Breach>()
+  for cell in 0..@cells.size {
+    invariant breaches.map(breach => Int(breach.cell))
+      == range_list(0, cell).filter(at => @is_in_breach(@grading(), at))
+    invariant every breach in breaches { @has_strictest_bounds(breach) }
+
+    breach = Breach {
+      cell,
+      floor: bound_of(@cells[floors[cell]].floor, floors[cell]),
+      ceiling: bound_of(@cells[ceilings[cell]].ceiling, ceilings[cell]),
+    }
+
+    if breach.fault(@cells[cell].grade) is not none { breaches.push(breach) }
+  }
+
+  breaches
+}
+
+fn bound_of(grade: Size?, set_at: Size) -> Bound? { Bound { grade: try grade, set_at } }
+
+// What's wrong if the cell has this grade, or is blank.
+fn Breach.fault(self, grade: Size?) -> Fault? {
+  if @floor is some(floor) and @ceiling is some(ceiling) and floor.grade > ceiling.grade {
+    return :no_grade_fits(floor, ceiling)
+  }
+
+  actual = try grade
+  if @floor is some(floor) and actual < floor.grade { return :below(floor) }
+  if @ceiling is some(ceiling) and actual > ceiling.grade { return :above(ceiling) }
+  none
+}
+
+// A breach for a person to read, with just the bounds that are at fault.
+pub fn Table.explain_breach(self, breach: Breach) -> Text {
+  require breach.cell < @cells.size
+
+  cell = @describe(breach.cell)
+  fault = breach.fault(@cells[breach.cell].grade) else return "{cell} is within its bounds"
+  match fault {
+    :no_grade_fits(floor, ceiling) => {
+      (lowest, highest) = (@describe_bound(floor), @describe_bound(ceiling))
+      "no grade for {cell} fits both the floor {lowest}, and the ceiling {highest}"
+    }
+    :below(floor) => "{cell} is below the floor {@describe_bound(floor)}"
+    :above(ceiling) => "{cell} is above the ceiling {@describe_bound(ceiling)}"
+  }
+}
+
+fn Table.describe_bound(self, bound: Bound) -> Text {
+  "{@grades[bound.grade]}, set at {@levels_of(bound.set_at).join("/")}"
 }

@@ -99,6 +99,68 @@ pub spec fn Table.is_sound(self, grading: [Size?]) -> Bool {
   }
 }
 
+// Whether the cell at `setter` has a floor above this grade, which binds `cell`.
+pub spec fn Table.floor_forbids(self, setter: Int, cell: Int, grade: Int) -> Bool {
+  0 <= setter < @cells.size
+    and is_no_worse(@axes, setter, cell)
+    and @cells[setter].floor is some(floor)
+    and grade < floor
+}
+
+// Whether the cell at `setter` has a ceiling below this grade, which binds `cell`.
+pub spec fn Table.ceiling_forbids(self, setter: Int, cell: Int, grade: Int) -> Bool {
+  0 <= setter < @cells.size
+    and is_no_worse(@axes, cell, setter)
+    and @cells[setter].ceiling is some(ceiling)
+    and grade > ceiling
+}
+
+// Whether a grade is inside every bound that binds a cell.
+pub spec fn Table.allows(self, cell: Int, grade: Int) -> Bool {
+  every setter in 0..@cells.size {
+    not @floor_forbids(setter, cell, grade) and not @ceiling_forbids(setter, cell, grade)
+  }
+}
+
+// Whether a cell's grade is outside a bound that binds it, or it's blank and every grade would be.
+pub spec fn Table.is_in_breach(self, grading: [Size?], cell: Int) -> Bool {
+  0 <= cell < grading.size
+    and if grading[cell] is some(grade) {
+      not @allows(cell, grade)
+    } else {
+      every grade in 0..@grades.size { not @allows(cell, grade) }
+    }
+}
+
+// Whether a breach has the strictest floor and ceiling that bind its cell, and cells that set them.
+pub spec fn Table.has_strictest_bounds(self, breach: Breach) -> Bool {
+  breach.cell < @cells.size
+    and (breach.floor is not some(floor) or @is_floor_of(breach.cell, floor))
+    and (breach.ceiling is not some(ceiling) or @is_ceiling_of(breach.cell, ceiling))
+    and (every at, setter in @cells {
+      if is_no_worse(@axes, at, breach.cell) and setter.floor is some(other) {
+        breach.floor is some(floor) and floor.grade >= other
+      }
+    })
+    and every at, setter in @cells {
+      if is_no_worse(@axes, breach.cell, at) and setter.ceiling is some(other) {
+        breach.ceiling is some(ceiling) and ceiling.grade <= other
+      }
+    }
+}
+
+pub spec fn Table.is_floor_of(self, cell: Int, floor: Bound) -> Bool {
+  floor.set_at < @cells.size
+    and @cells[floor.set_at].floor == floor.grade
+    and is_no_worse(@axes, floor.set_at, cell)
+}
+
+pub spec fn Table.is_ceiling_of(self, cell: Int, ceiling: Bound) -> Bool {
+  ceiling.set_at < @cells.size
+    and @cells[ceiling.set_at].ceiling == ceiling.grade
+    and is_no_worse(@axes, cell, ceiling.set_at)
+}
+
 // Whether a range has every grade that would keep the table consistent, and no other.
 pub spec fn Table.is_exact(self, blank: BlankRange) -> Bool {
   blank.cell < @cells.size and blank.highest < @grades.size and every grade in 0..@grades.size {

@@ -45,7 +45,7 @@ pub fn tighten(order: Order, ranges: [Range]) -> List<Range> fails Violation {
 }
 
 // For each cell, the one with the highest `low` among itself and the cells before it.
-fn floor_cells(order: Order, ranges: [Range]) -> List<Size> {
+pub fn floor_cells(order: Order, ranges: [Range]) -> List<Size> {
   proved require ranges.size == order.size
   claim result.size == order.size
   claim every cell, floor in result { floor < order.size and order.leads(floor, cell) }

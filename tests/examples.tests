@@ -47,3 +47,15 @@ pub fn numbered(prefix: Str, count: Size) -> List<Text> {
 }
 
 pub fn numbered_axis(name: Str, count: Size) -> Axis { Axis.ordered(name, numbered(name, count)) }
+
+// Its rows are rare and likely, and its columns are minor, major and fatal.
+pub fn risk_matrix(picture: Str) -> Table {
+  likelihood = Axis.ordered("likelihood", ["rare", "likely"])
+  drawn([likelihood, Axis.ordered("impact", ["minor", "major", "fatal"])], picture)
+}
+
+// Its levels are base, fire and flood, and base is better than each of the other two.
+pub fn hazards(picture: Str) -> Table {
+  pairs: List<(Text, Text)> = [("base", "fire"), ("base", "flood")]
+  drawn([Axis.partly_ordered("hazard", ["base", "fire", "flood"], pairs)], picture)
+}

@@ -32,6 +32,31 @@ pub fn random_model(seed: u64, max_cells: Size, max_grades: Size) -> Model {
   Model { table, is_no_worse }
 }
 
+// Each table has its own share of floors and of ceilings. In half of them the bounds fit around
+// some consistent grading, since many bounds at random nearly always conflict.
+pub fn random_bounded_model(seed: u64, max_cells: Size, max_grades: Size) -> Model {
+  var model = random_model(seed, max_cells, max_grades), rng = random.new(~seed)
+  (cell_count, grade_count) = (model.table.cells.size, model.table.grades.size)
+  (floor_percent, ceiling_percent) =
+    ([0, 10, 30, 100][rng.below(4)], [0, 10, 30, 100][rng.below(4)])
+  do_bounds_fit = rng.below(2) == 0
+  for cell in 0..cell_count {
+    better_count = model.is_no_worse.count(others => others[cell]) - 1
+    middle = if do_bounds_fit {
+      better_count * grade_count / cell_count
+    } else {
+      rng.below(grade_count)
+    }
+
+    if rng.below(100) < floor_percent { model.table.set_floor(cell, rng.below(middle + 1)) }
+    if rng.below(100) < ceiling_percent {
+      model.table.set_ceiling(cell, middle + rng.below(grade_count - middle))
+    }
+  }
+
+  model
+}
+
 fn random_axis(edit rng: random.Rng, name: Str, size: Size) -> (Axis, List<List<Bool>>) {
   levels = numbered(name, size)
   if rng.below(2) == 0 {
@@ -95,6 +120,39 @@ pub fn Model.violations(self, grades: [Size?]) -> List<(Int, Int)> {
   }
 
   pairs
+}
+
+// The grades of the floors that bind a cell.
+pub fn Model.floors_on(self, cell: Int) -> List<Size> {
+  var floors = List<Size>()
+  for at, setter in @table.cells {
+    if @is_no_worse[at][cell] and setter.floor is some(floor) { floors.push(floor) }
+  }
+
+  floors
+}
+
+// The grades of the ceilings that bind a cell.
+pub fn Model.ceilings_on(self, cell: Int) -> List<Size> {
+  var ceilings = List<Size>()
+  for at, setter in @table.cells {
+    if @is_no_worse[cell][at] and setter.ceiling is some(ceiling) { ceilings.push(ceiling) }
+  }
+
+  ceilings
+}
+
+pub fn Model.is_in_breach(self, cell: Int, grade: Size?) -> Bool {
+  (floors, ceilings) = (@floors_on(cell), @ceilings_on(cell))
+  allowed = List
+    .filled_by(@table.grades.size, one => Size(one))
+    .filter(one => floors.all(floor => one >= floor) and ceilings.all(ceiling => one <= ceiling))
+  allowed.is_empty() or (grade is some(actual) and not allowed.has(actual))
+}
+
+// The cells that are in breach, if they have these grades.
+pub fn Model.breaches(self, grades: [Size?]) -> List<Int> {
+  List.filled_by(grades.size, cell => Int(cell)).filter(cell => @is_in_breach(cell, grades[cell]))
 }
 
 pub fn Model.locked_grades(self) -> List<Size?> {

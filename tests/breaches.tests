@@ -1,0 +1,105 @@
+import monotone { Bound, Breach, Table }
+import ./examples { hazards, high, low, medium, risk_matrix, row }
+import ./model { random_bounded_model }
+
+fn sentences(table: Table) -> List<Text> {
+  table.breaches().map(breach => table.explain_breach(breach))
+}
+
+expect row("h.l").breaches() == []
+
+test "a floor binds its own cell and every worse input" {
+  var table = risk_matrix("llm/lmm")
+  table.set_floor(table.cell_at(["rare", "fatal"]), high)
+  floor = Bound { grade: high, set_at: 2 }
+  expect table.violations() == []
+  expect table.breaches()
+    == [Breach { cell: 2, floor, ceiling: none }, Breach { cell: 5, floor, ceiling: none }]
+  expect sentences(table) == [
+    "rare/fatal (medium) is below the floor high, set at rare/fatal",
+    "likely/fatal (medium) is below the floor high, set at rare/fatal",
+  ]
+}
+
+test "a ceiling binds its own cell and every better input" {
+  var table = row("hlh")
+  table.set_ceiling(1, medium)
+  expect sentences(table) == ["a (high) is above the ceiling medium, set at b"]
+}
+
+test "a cell that keeps its own floor still passes it on" {
+  var table = row("hll")
+  table.set_floor(0, medium)
+  expect table.breaches().map(breach => breach.cell) == [1, 2]
+}
+
+test "a blank passes its floor on, and isn't in breach itself" {
+  var table = row("l.l")
+  table.set_floor(1, medium)
+  expect table.breaches()
+    == [Breach { cell: 2, floor: Bound { grade: medium, set_at: 1 }, ceiling: none }]
+}
+
+test "a blank is in breach if its bounds leave it no grade" {
+  var table = row("...")
+  table.set_floor(0, medium)
+  table.set_ceiling(1, medium)
+  expect table.breaches() == []
+
+  table.set_floor(0, high)
+  (floor, ceiling) = (Bound { grade: high, set_at: 0 }, Bound { grade: medium, set_at: 1 })
+  expect table.breaches()
+    == [Breach { cell: 0, floor, ceiling }, Breach { cell: 1, floor, ceiling }]
+  expect sentences(table)[1]
+    == "no grade for b (blank) fits both the floor high, set at a, and the ceiling medium, set at b"
+}
+
+test "a bound doesn't bind a cell that can't be compared" {
+  var table = hazards("lll")
+  table.set_floor(1, high)
+  expect sentences(table) == ["fire (low) is below the floor high, set at fire"]
+}
+
+test "a bound that rules nothing out comes with a breach, but isn't blamed" {
+  var table = row(".h.")
+  table.set_floor(0, low)
+  table.set_ceiling(2, medium)
+  expect table.breaches()[0].floor == Bound { grade: low, set_at: 0 }
+  expect sentences(table) == ["b (high) is above the ceiling medium, set at c"]
+
+  table.set_grade(1, low)
+  table.set_floor(0, medium)
+  table.set_ceiling(2, high)
+  expect table.breaches()[0].ceiling == Bound { grade: high, set_at: 2 }
+  expect sentences(table) == ["b (low) is below the floor medium, set at a"]
+}
+
+test "a breach that has since been mended blames no bound" {
+  var table = row("lhh")
+  table.set_floor(0, medium)
+  breach = table.breaches()[0]
+  table.set_grade(0, medium)
+  expect table.explain_breach(breach) == "a (medium) is within its bounds"
+}
+
+test "the breaches are the model's, and so are the violations" (seed: u64) {
+  model = random_bounded_model(seed, max_cells: each(6, 60), max_grades: 9)
+  (cells, breaches) = (model.table.cells, model.table.breaches())
+  expect breaches.map(breach => Int(breach.cell)) == model.breaches(model.grades())
+  for breach in breaches {
+    expect breach.floor?.grade == model.floors_on(breach.cell).max()
+    expect breach.ceiling?.grade == model.ceilings_on(breach.cell).min()
+    if breach.floor is some(floor) {
+      expect cells[floor.set_at].floor == floor.grade
+      expect model.is_no_worse[floor.set_at][breach.cell]
+    }
+
+    if breach.ceiling is some(ceiling) {
+      expect cells[ceiling.set_at].ceiling == ceiling.grade
+      expect model.is_no_worse[breach.cell][ceiling.set_at]
+    }
+  }
+
+  expect model.table.violations().map(pair => (Int(pair.better), Int(pair.worse)))
+    == model.violations(model.grades())
+}
