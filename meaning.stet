@@ -132,6 +132,11 @@ pub spec fn Table.is_in_breach(self, grading: [Size?], cell: Int) -> Bool {
     }
 }
 
+// Whether a grading has no violations and no breaches.
+pub spec fn Table.is_consistent_with(self, grading: [Size?]) -> Bool {
+  @is_sound(grading) and every cell in 0..grading.size { not @is_in_breach(grading, cell) }
+}
+
 // Whether a breach has the strictest floor and ceiling that bind its cell, and cells that set them.
 pub spec fn Table.has_strictest_bounds(self, breach: Breach) -> Bool {
   breach.cell < @cells.size
@@ -164,7 +169,7 @@ pub spec fn Table.is_ceiling_of(self, cell: Int, ceiling: Bound) -> Bool {
 // Whether a range has every grade that would keep the table consistent, and no other.
 pub spec fn Table.is_exact(self, blank: BlankRange) -> Bool {
   blank.cell < @cells.size and blank.highest < @grades.size and every grade in 0..@grades.size {
-    @is_sound(@grading().with_item_at(blank.cell, grade))
+    @is_consistent_with(@grading().with_item_at(blank.cell, grade))
       == (blank.lowest <= grade <= blank.highest)
   }
 }

@@ -62,6 +62,13 @@ Inconsistent is Shown {
   fn text(self) -> Text { "the table is inconsistent: {@description}" }
 }
 
+// The table has no violations, but it has this breach, and maybe others.
+pub data InBreach { breach: Breach, description: Text }
+
+InBreach is Shown {
+  fn text(self) -> Text { "the table is inconsistent: {@description}" }
+}
+
 // `grades` goes from the mildest to the most severe. `cells` has the name of each cell's grade, row
 // by row, or "" for a blank. Every cell starts unlocked, with the same cost and no bounds.
 pub fn Table.new(
@@ -233,11 +240,11 @@ pub fn Table.unlock(edit self, cell: Size) {
   @cells[cell].is_locked = false
 }
 
-// Whether no better input gets a more severe grade.
+// Whether the table has no violations and no breaches.
 pub fn Table.is_consistent(self) -> Bool {
-  claim result == @is_sound(@grading())
+  claim result == @is_consistent_with(@grading())
 
-  _ = limits.tighten(@order, @graded_ranges()) catch _ { return false }
+  _ = limits.tighten(@order, @bounded_ranges()) catch _ { return false }
   true
 }
 
@@ -260,11 +267,17 @@ pub fn Table.violations(self) -> List<Violation> {
 
 // The range of each blank cell, in the order of the cells. Each range supposes that the other
 // blanks stay blank, so ask again after you fill one.
-pub fn Table.blank_ranges(self) -> List<BlankRange> fails Inconsistent {
-  claim succeeds == @is_sound(@grading())
-  claim if fails problem {
+pub fn Table.blank_ranges(self) -> List<BlankRange> fails Inconsistent | InBreach {
+  claim succeeds == @is_consistent_with(@grading())
+  claim if fails Inconsistent(problem) {
     @violates(@grading(), problem.violation.better, problem.violation.worse)
       and problem.description == @explanation_of(problem.violation)
+  }
+
+  claim if fails InBreach(problem) {
+    @is_sound(@grading())
+      and @is_in_breach(@grading(), problem.breach.cell)
+      and @has_strictest_bounds(problem.breach)
   }
 
   claim if succeeds {
@@ -277,8 +290,13 @@ pub fn Table.blank_ranges(self) -> List<BlankRange> fails Inconsistent {
   }
 
   proof clashes_are_violations(self, @grading(), @graded_ranges())
-  ranges = limits.tighten(@order, @graded_ranges()) catch violation {
-    fail Inconsistent { violation, description: @explain(violation) }
+  ranges = limits.tighten(@order, @bounded_ranges()) catch _ {
+    _ = limits.tighten(@order, @graded_ranges()) catch violation {
+      fail Inconsistent { violation, description: @explain(violation) }
+    }
+
+    breach = @breaches()[0]
+    fail InBreach { breach, description: @explain_breach(breach) }
   }
 
   var blanks = List<BlankRange>()
@@ -289,9 +307,10 @@ pub fn Table.blank_ranges(self) -> List<BlankRange> fails Inconsistent {
 
     if @cells[cell].grade is none {
       prove every grade in 0..@grades.size {
-        @is_sound(@grading().with_item_at(cell, grade)) == (range.low <= grade <= range.high)
+        @is_consistent_with(@grading().with_item_at(cell, grade))
+          == (range.low <= grade <= range.high)
       } by {
-        tight_range_is_exact(self, @graded_ranges(), cell, range, grade)
+        tight_range_is_exact(self, @bounded_ranges(), cell, range, grade)
       }
 
       blanks.push(BlankRange { cell, lowest: range.low, highest: range.high })
@@ -306,6 +325,17 @@ fn Table.graded_ranges(self) -> List<Range> {
   claim @pins(@grading(), result)
 
   @cells.map(cell => range_for(cell.grade, @grades.size))
+}
+
+// The same, within each cell's own bounds. A grade that breaks one of those leaves an empty range.
+fn Table.bounded_ranges(self) -> List<Range> {
+  @cells.map(cell => {
+    pinned = range_for(cell.grade, @grades.size)
+    Range {
+      low: max(pinned.low, cell.floor else 0),
+      high: min(pinned.high, cell.ceiling else (@grades.size - 1)),
+    }
+  })
 }
 
 fn range_for(pinned: Size?, grade_count: Size) -> Range {

@@ -1,6 +1,6 @@
-import monotone { BlankRange, Inconsistent, Violation }
-import ./examples { grid }
-import ./model { random_model }
+import monotone { BlankRange, Bound, Breach, InBreach, Inconsistent, Violation }
+import ./examples { grid, high, medium, row }
+import ./model { random_bounded_model, random_model }
 
 test "a blank lies between the graded cells before it and after it" {
   expect grid("l.m/m..").blank_ranges() == [
@@ -29,24 +29,67 @@ test "an inconsistent table has no ranges" {
   }
 }
 
-test "the ranges have just the grades that keep the model consistent" (seed: u64) {
-  model = random_model(seed, max_cells: 12, max_grades: 4)
-  violations = model.violations(model.grades())
-  expect model.table.is_consistent() == violations.is_empty()
+test "a table with a breach has no ranges, and a violation is reported first" {
+  var table = row("l.l")
+  table.set_floor(1, medium)
+  expect not table.is_consistent()
+  expect table.blank_ranges() fails InBreach {
+    breach: Breach { cell: 2, floor: Bound { grade: medium, set_at: 1 }, ceiling: none },
+    description: "c (low) is below the floor medium, set at b",
+  }
 
-  blanks = model.table.blank_ranges() catch problem {
-    expect violations.has((problem.violation.better, problem.violation.worse))
+  table.set_grade(0, medium)
+  expect table.blank_ranges() fails Inconsistent {
+    violation: Violation { better: 0, worse: 2 },
+    description: "a (medium) is a better input than c (low)",
+  }
+}
+
+test "bounds narrow the ranges of the blanks that they bind" {
+  var table = row("...")
+  table.set_floor(0, medium)
+  table.set_ceiling(1, medium)
+  expect table.is_consistent()
+  expect table.blank_ranges().map(blank => (blank.lowest, blank.highest))
+    == [(medium, medium), (medium, medium), (medium, high)]
+
+  table.set_floor(0, high)
+  expect not table.is_consistent()
+  expect table.blank_ranges() fails InBreach { .. }
+}
+
+test "the ranges have just the grades that keep the model consistent" (seed: u64) {
+  model = if each(false, true) {
+    random_bounded_model(seed, max_cells: 12, max_grades: 4)
+  } else {
+    random_model(seed, max_cells: 12, max_grades: 4)
+  }
+
+  violations = model.violations(model.grades())
+  expect model.table.is_consistent() == model.is_consistent(model.grades())
+
+  blanks = model.table.blank_ranges() catch failure {
+    match failure {
+      Inconsistent(problem) => {
+        expect violations.has((problem.violation.better, problem.violation.worse))
+      }
+      InBreach(problem) => {
+        expect violations.is_empty() and problem.breach.cell == model.breaches(model.grades())[0]
+      }
+    }
+
     return
   }
 
-  expect violations.is_empty()
+  expect model.is_consistent(model.grades())
   expect blanks.size == model.grades().count(grade => grade is none)
   for blank in blanks {
-    expect model.grades()[blank.cell] is none and blank.highest < model.table.grades.size
+    expect model.grades()[blank.cell] is none
+    expect blank.lowest <= blank.highest < model.table.grades.size
     for grade in 0..model.table.grades.size {
       var filled = model.grades()
       filled[blank.cell] = grade
-      expect model.violations(filled).is_empty() == (blank.lowest <= grade <= blank.highest)
+      expect model.is_consistent(filled) == (blank.lowest <= grade <= blank.highest)
     }
   }
 }

@@ -1,4 +1,4 @@
-import monotone { Axis, InputError, Obstacle, Table, Violation }
+import monotone { Axis, InBreach, Inconsistent, InputError, Obstacle, Table, Violation }
 import ./examples { grid, numbered_axis }
 import ./model { random_model }
 
@@ -25,9 +25,21 @@ test "a table's errors say what's wrong" {
 }
 
 test "an inconsistent table's failure names both cells" {
-  _ = grid("h.l").blank_ranges() catch problem {
+  _ = grid("h.l").blank_ranges() catch Inconsistent(problem) {
     expect "{problem}"
       == "the table is inconsistent: r0/c0 (high) is a better input than r0/c2 (low)"
+    return
+  }
+
+  panic("the table is inconsistent")
+}
+
+test "a failure for a breach names the cell and the bound" {
+  var table = grid("l.")
+  table.set_floor(0, 1)
+  _ = table.blank_ranges() catch InBreach(problem) {
+    expect "{problem}"
+      == "the table is inconsistent: r0/c0 (low) is below the floor medium, set at r0/c0"
     return
   }
 
@@ -78,7 +90,7 @@ test "each cell and each failure has the names that the model counts off" (seed:
     expect obstacle.description == sentence(labels, obstacle.violation)
   }
 
-  _ = model.table.blank_ranges() catch problem {
+  _ = model.table.blank_ranges() catch Inconsistent(problem) {
     expect problem.description == sentence(labels, problem.violation)
   }
 }

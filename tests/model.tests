@@ -155,6 +155,10 @@ pub fn Model.breaches(self, grades: [Size?]) -> List<Int> {
   List.filled_by(grades.size, cell => Int(cell)).filter(cell => @is_in_breach(cell, grades[cell]))
 }
 
+pub fn Model.is_consistent(self, grades: [Size?]) -> Bool {
+  @violations(grades).is_empty() and @breaches(grades).is_empty()
+}
+
 pub fn Model.locked_grades(self) -> List<Size?> {
   @table.cells.map(cell => if cell.is_locked { cell.grade } else { none })
 }
