@@ -179,9 +179,52 @@ pub spec fn Table.locked_grading(self) -> [Size?] {
   @cells.map(cell => if cell.is_locked { cell.grade } else { none })
 }
 
-// Whether a grading has no violations, keeps the locked cells, and has the same blanks.
+// Whether a cell has this demand on it, which holds it at or above the demand's grade.
+pub spec fn holds_up(cell: Cell, demand: Demand) -> Bool {
+  match demand.kind {
+    :lock => cell.is_locked and cell.grade == demand.grade
+    :floor => cell.floor == demand.grade
+    :ceiling => false
+  }
+}
+
+// Whether a cell has this demand on it, which holds it at or below the demand's grade.
+pub spec fn holds_down(cell: Cell, demand: Demand) -> Bool {
+  match demand.kind {
+    :lock => cell.is_locked and cell.grade == demand.grade
+    :floor => false
+    :ceiling => cell.ceiling == demand.grade
+  }
+}
+
+// Whether one demand holds a cell at or above a grade, and the other holds that cell, or one with a
+// worse input, below that grade.
+pub spec fn Table.is_conflict(self, obstacle: Obstacle) -> Bool {
+  (better, worse) = (obstacle.violation.better, obstacle.violation.worse)
+  better < @cells.size
+    and worse < @cells.size
+    and is_no_worse(@axes, better, worse)
+    and holds_up(@cells[better], obstacle.at_least)
+    and holds_down(@cells[worse], obstacle.at_most)
+    and obstacle.at_least.grade > obstacle.at_most.grade
+}
+
+// Whether an obstacle is a conflict, and is two locked cells if any two contradict each other.
+pub spec fn Table.is_obstacle(self, obstacle: Obstacle) -> Bool {
+  @is_conflict(obstacle)
+    and if @is_sound(@locked_grading()) {
+      obstacle.at_least.kind != :lock or obstacle.at_most.kind != :lock
+    } else {
+      obstacle.at_least.kind == :lock
+        and obstacle.at_most.kind == :lock
+        and @violates(@locked_grading(), obstacle.violation.better, obstacle.violation.worse)
+        and obstacle.description == @explanation_of(obstacle.violation)
+    }
+}
+
+// Whether a grading is consistent, keeps the locked cells, and has the same blanks.
 pub spec fn Table.is_repair(self, grading: [Size?]) -> Bool {
-  grading.size == @cells.size and @is_sound(grading) and every at, cell in @cells {
+  grading.size == @cells.size and @is_consistent_with(grading) and every at, cell in @cells {
     (grading[at] is none) == (cell.grade is none)
       and (grading[at] is not some(grade) or grade < @grades.size)
       and (not cell.is_locked or grading[at] == cell.grade)

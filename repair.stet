@@ -6,33 +6,25 @@ pub data Repair { table: Table, changes: List<Change>, cost: i128 }
 // A cell whose grade was changed.
 pub data Change { cell: Size, from: Size, to: Size }
 
-// Two locked cells that contradict each other, so that no repair exists until one is unlocked.
-pub data Obstacle { violation: Violation, description: Text }
-
-Obstacle is Shown {
-  fn text(self) -> Text { "two locked cells contradict each other: {@description}" }
-}
-
 // The cheapest way to make the table consistent without changing a locked cell. Blanks stay blank.
 // Of several cheapest repairs it takes the fewest steps, and then the most severe grades.
 pub fn Table.repair(self) -> Repair fails Obstacle {
-  // It fails just when two locked cells contradict each other. It names them, and no repair exists.
-  claim succeeds == @is_sound(@locked_grading())
-  claim if fails obstacle {
-    @violates(@locked_grading(), obstacle.violation.better, obstacle.violation.worse)
-      and obstacle.description == @explanation_of(obstacle.violation)
+  // It fails just when two demands conflict. It names them, and no repair exists.
+  claim if fails obstacle { @is_obstacle(obstacle) }
+  claim if succeeds {
+    every other: Obstacle { not @is_conflict(other) }
   }
 
   claim if fails {
     every rival: List<Size?> { not @is_repair(rival) }
   }
 
-  // The repaired table has no violations, and its locked cells and blanks are as they were.
+  // The repaired table is consistent, and its bounds, locked cells and blanks are as they were.
   claim if succeeds {
     result.table.is_regrading_of(self) and @is_repair(result.table.grading())
   }
 
-  claim if succeeds { result.table.is_sound(result.table.grading()) }
+  claim if succeeds { result.table.is_consistent_with(result.table.grading()) }
   claim if succeeds { result.table.keeps_locks_of(self) }
   claim if succeeds { @are_changes_to(result.table.grading(), result.changes) }
 
@@ -52,13 +44,11 @@ pub fn Table.repair(self) -> Repair fails Obstacle {
   }
 
   // A consistent table comes back untouched.
-  claim if @is_sound(@grading()) {
+  claim if @is_consistent_with(@grading()) {
     succeeds and identical(result.table, self) and result.cost == 0 and result.changes == []
   }
 
-  ranges = limits.tighten(@order, @locked_ranges()) catch violation {
-    fail Obstacle { violation, description: @explain(violation) }
-  }
+  ranges = limits.tighten(@order, @demanded_ranges()) catch clash { fail @obstacle_for(clash) }
 
   // This is more than the steps in any repair.
   scale = i128(@cells.size) * @grades.size
@@ -77,19 +67,12 @@ pub fn Table.repair(self) -> Repair fails Obstacle {
     beats_rival(self, tight, goals, scale, grades, grading, rival)
   }
 
-  proof if @is_sound(@grading()) {
+  proof if @is_consistent_with(@grading()) {
     no_dearer_than_nothing(self, grading)
     prove repair.table.cells == @cells
   }
 
   repair
-}
-
-// Pins every locked cell to its grade.
-fn Table.locked_ranges(self) -> List<Range> {
-  claim @pins(@locked_grading(), result)
-
-  @cells.map(cell => range_for(if cell.is_locked { cell.grade } else { none }, @grades.size))
 }
 
 // Scaling the costs and adding 1 makes the number of steps break ties. Without that, a cell that's

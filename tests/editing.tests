@@ -58,8 +58,19 @@ test "a table holds just the grades, locks, costs and bounds that it was given" 
       }
       :repair => {
         repair = table.repair() catch obstacle {
-          expect asked[obstacle.violation.better].is_locked
-          expect asked[obstacle.violation.worse].is_locked
+          (better, worse) = (asked[obstacle.violation.better], asked[obstacle.violation.worse])
+          expect if obstacle.at_least.kind == :lock {
+            better.is_locked
+          } else {
+            better.floor == obstacle.at_least.grade
+          }
+
+          expect if obstacle.at_most.kind == :lock {
+            worse.is_locked
+          } else {
+            worse.ceiling == obstacle.at_most.grade
+          }
+
           continue
         }
 

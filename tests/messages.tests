@@ -1,4 +1,4 @@
-import monotone { Axis, InBreach, Inconsistent, InputError, Obstacle, Table, Violation }
+import monotone { Axis, Demand, InBreach, Inconsistent, InputError, Obstacle, Table, Violation }
 import ./examples { grid, numbered_axis }
 import ./model { random_model }
 
@@ -57,6 +57,8 @@ test "an obstacle on four axes gives each lock's levels in the order of the axes
 
   obstacle = Obstacle {
     violation: Violation { better: 9, worse: 15 },
+    at_least: Demand { kind: :lock, grade: 2 },
+    at_most: Demand { kind: :lock, grade: 1 },
     description: "a0/lab/b0/c1 (high) is a better input than a1/rig/b0/c3 (medium)",
   }
 

@@ -1,6 +1,6 @@
 // Random tables, and a slow model of them that's written from the spec and shares no code with the
 // package.
-import monotone { Axis, StepCost, Table }
+import monotone { Axis, Demand, Obstacle, StepCost, Table }
 import random
 import ./examples { numbered }
 
@@ -163,6 +163,28 @@ pub fn Model.locked_grades(self) -> List<Size?> {
   @table.cells.map(cell => if cell.is_locked { cell.grade } else { none })
 }
 
+// Whether the table has both demands and they conflict. If two locked cells contradict each other,
+// it has to be such a pair.
+pub fn Model.is_obstacle(self, obstacle: Obstacle) -> Bool {
+  (better, worse) = (obstacle.violation.better, obstacle.violation.worse)
+  (at_least, at_most) = (obstacle.at_least, obstacle.at_most)
+  are_locks = at_least.kind == :lock and at_most.kind == :lock
+  @is_no_worse[better][worse]
+    and at_least.grade > at_most.grade
+    and (at_least.kind != :ceiling and @has_demand(better, at_least))
+    and (at_most.kind != :floor and @has_demand(worse, at_most))
+    and are_locks == not @violations(@locked_grades()).is_empty()
+}
+
+fn Model.has_demand(self, at: Int, demand: Demand) -> Bool {
+  cell = @table.cells[at]
+  match demand.kind {
+    :lock => cell.is_locked and cell.grade == demand.grade
+    :floor => cell.floor == demand.grade
+    :ceiling => cell.ceiling == demand.grade
+  }
+}
+
 // What it costs to give the cells these grades, and how many steps that takes.
 pub fn Model.price(self, grades: [Size?]) -> (Int, Int) {
   var cost = 0, steps = 0
@@ -177,16 +199,17 @@ pub fn Model.price(self, grades: [Size?]) -> (Int, Int) {
   (cost, steps)
 }
 
-// Every way to regrade the unlocked cells that leaves no violation.
+// Every way to regrade the unlocked cells that leaves no violation and no breach.
 pub fn Model.all_repairs(self) -> List<List<Size?>> {
   var repairs: List<List<Size?>> = [[]]
-  for cell in @table.cells {
-    choices: List<Size?> = if cell.is_locked or cell.grade is none {
+  for at, cell in @table.cells {
+    var choices: List<Size?> = if cell.is_locked or cell.grade is none {
       [cell.grade]
     } else {
       List.filled_by(@table.grades.size, grade => some(Size(grade)))
     }
 
+    choices.retain(choice => not @is_in_breach(at, choice))
     repairs = repairs.flat_map(start => choices.map(choice => start + [choice]))
     repairs.retain(start => @violations(start).is_empty())
   }

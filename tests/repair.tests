@@ -1,6 +1,6 @@
-import monotone { Change, Obstacle, StepCost, Table, Violation }
-import ./examples { grid, numbered, numbered_axis }
-import ./model { random_model }
+import monotone { Change, Demand, Obstacle, StepCost, Table, Violation }
+import ./examples { grid, hazards, high, medium, numbered, numbered_axis, risk_matrix, row }
+import ./model { random_bounded_model, random_model }
 
 test "one stray cell is changed, and not the many that it contradicts" {
   repair = grid("hll/llm/lmh").repair()
@@ -44,12 +44,50 @@ test "a consistent table comes back untouched, even if changes are free" {
 test "two locked cells that contradict each other are the obstacle" {
   expect grid("Hl./lmM").repair() fails Obstacle {
     violation: Violation { better: 0, worse: 5 },
+    at_least: Demand { kind: :lock, grade: high },
+    at_most: Demand { kind: :lock, grade: medium },
     description: "r0/c0 (high) is a better input than r1/c2 (medium)",
   }
 }
 
 test "locked cells that can't be compared are no obstacle" {
   expect grid("hH/Ll").repair().table == grid("lH/Lh")
+}
+
+test "a repair meets a floor, and keeps it" {
+  var table = risk_matrix("llm/lmm"), expected = risk_matrix("llh/lmh")
+  table.set_floor(2, high)
+  expected.set_floor(2, high)
+  expect not table.is_consistent()
+
+  repair = table.repair()
+  expect repair.table == expected and repair.cost == 2
+  again = repair.table.repair()
+  expect again.table == expected and again.changes == [] and again.cost == 0
+}
+
+test "a floor rules out the cheapest repair until it's cleared" {
+  var table = row("hll")
+  expect table.repair().table == row("lll") and table.repair().cost == 2
+  table.set_floor(0, medium)
+  expect table.repair().table.cells.all(cell => cell.grade == medium) and table.repair().cost == 3
+  table.set_floor(0, none)
+  expect table.repair().table == row("lll")
+}
+
+test "a blank's floor raises the cells after it, and leaves it a grade" {
+  var table = row("l.l")
+  table.set_floor(1, medium)
+  repair = table.repair()
+  expect repair.changes == [Change { cell: 2, from: 0, to: 1 }] and repair.cost == 1
+  expect repair.table.blank_ranges().map(blank => (blank.cell, blank.lowest, blank.highest))
+    == [(1, medium, medium)]
+}
+
+test "a floor raises no cell that can't be compared" {
+  var table = hazards("lll")
+  table.set_floor(1, high)
+  expect table.repair().changes == [Change { cell: 1, from: 0, to: 2 }] and table.repair().cost == 2
 }
 
 test "the largest costs add up exactly" {
@@ -65,12 +103,15 @@ test "the largest costs add up exactly" {
 
 test "the repair is the best of all that the model can list" (seed: u64) {
   (max_cells, max_grades) = each((9, 3), (6, 5), (3, 18))
-  model = random_model(seed, max_cells, max_grades)
+  model = if each(false, true) {
+    random_bounded_model(seed, max_cells, max_grades)
+  } else {
+    random_model(seed, max_cells, max_grades)
+  }
+
   rivals = model.all_repairs()
   repair = model.table.repair() catch obstacle {
-    expect rivals.is_empty()
-    expect model.violations(model.locked_grades())
-      .has((obstacle.violation.better, obstacle.violation.worse))
+    expect rivals.is_empty() and model.is_obstacle(obstacle)
     return
   }
 

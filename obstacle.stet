@@ -1,0 +1,91 @@
+// What a repair has to keep to, and why that can be impossible.
+part of monotone
+
+pub type DemandKind = lock | floor | ceiling
+
+// Something that holds a cell at or above a grade, or at or below it.
+pub data Demand { kind: DemandKind, grade: Size }
+
+// Two demands that conflict, so that no repair exists until one is dropped. `at_least` is on the
+// cell `violation.better`, and `at_most` holds `violation.worse` to a milder grade. Those may be
+// the same cell.
+pub data Obstacle { violation: Violation, at_least: Demand, at_most: Demand, description: Text }
+
+Obstacle is Shown {
+  fn text(self) -> Text {
+    are_locks = @at_least.kind == :lock and @at_most.kind == :lock
+    "two {if are_locks { "locked cells" } else { "demands" }} contradict each other: {@description}"
+  }
+}
+
+// The grades that each cell's own demands leave it, which may be none.
+fn Table.demanded_ranges(self) -> List<Range> {
+  @cells.map(cell => Range {
+    low: cell.at_least()?.grade else 0,
+    high: cell.at_most()?.grade else (@grades.size - 1),
+  })
+}
+
+// The strictest demand that holds a cell up.
+fn Cell.at_least(self) -> Demand? {
+  if @grade is some(grade) and (@floor is not some(floor) or grade >= floor) {
+    if @is_locked { return Demand { kind: :lock, grade } }
+  }
+
+  Demand { kind: :floor, grade: try @floor }
+}
+
+// The strictest demand that holds a cell down.
+fn Cell.at_most(self) -> Demand? {
+  if @grade is some(grade) and (@ceiling is not some(ceiling) or grade <= ceiling) {
+    if @is_locked { return Demand { kind: :lock, grade } }
+  }
+
+  Demand { kind: :ceiling, grade: try @ceiling }
+}
+
+// The obstacle for two cells whose demanded ranges clash, unless two locks contradict each other.
+fn Table.obstacle_for(self, clash: Violation) -> Obstacle {
+  proved require is_clash(@order, @demanded_ranges(), clash.better, clash.worse)
+  claim @is_obstacle(result)
+
+  locks = @locked_ranges()
+  _ = limits.tighten(@order, locks) catch violation {
+    return Obstacle {
+      violation,
+      at_least: Demand { kind: :lock, grade: locks[violation.better].low },
+      at_most: Demand { kind: :lock, grade: locks[violation.worse].high },
+      description: @explain(violation),
+    }
+  }
+
+  at_least = @cells[clash.better].at_least() else panic("only a demand narrows a range")
+  at_most = @cells[clash.worse].at_most() else panic("only a demand narrows a range")
+  description = @explain_conflict(clash, at_least, at_most)
+  Obstacle { violation: clash, at_least, at_most, description }
+}
+
+// Pins every locked cell to its grade.
+fn Table.locked_ranges(self) -> List<Range> {
+  claim @pins(@locked_grading(), result)
+
+  @cells.map(cell => range_for(if cell.is_locked { cell.grade } else { none }, @grades.size))
+}
+
+fn Table.explain_conflict(self, cells: Violation, at_least: Demand, at_most: Demand) -> Text {
+  (better, worse) = (@describe(cells.better), @describe(cells.worse))
+  above = "at or above {@describe_demand(at_least)}"
+  below = "at or below {@describe_demand(at_most)}"
+  if cells.better == cells.worse { return "{better} is held {above}, and {below}" }
+  "{better} is held {above}, but is a better input than {worse}, which is held {below}"
+}
+
+fn Table.describe_demand(self, demand: Demand) -> Text {
+  cause = match demand.kind {
+    :lock => "its lock"
+    :floor => "its floor"
+    :ceiling => "its ceiling"
+  }
+
+  "{@grades[demand.grade]} by {cause}"
+}
