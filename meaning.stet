@@ -180,38 +180,40 @@ pub spec fn Table.locked_grading(self) -> [Size?] {
 }
 
 // Whether a cell has this demand on it, which holds it at or above the demand's grade.
-pub spec fn holds_up(cell: Cell, demand: Demand) -> Bool {
+pub spec fn holds_up(cell: Cell, demand: Demand, direction: Direction) -> Bool {
   match demand.kind {
     :lock => cell.is_locked and cell.grade == demand.grade
     :floor => cell.floor == demand.grade
     :ceiling => false
+    :direction => direction == :raise_only and cell.grade == demand.grade
   }
 }
 
 // Whether a cell has this demand on it, which holds it at or below the demand's grade.
-pub spec fn holds_down(cell: Cell, demand: Demand) -> Bool {
+pub spec fn holds_down(cell: Cell, demand: Demand, direction: Direction) -> Bool {
   match demand.kind {
     :lock => cell.is_locked and cell.grade == demand.grade
     :floor => false
     :ceiling => cell.ceiling == demand.grade
+    :direction => direction == :lower_only and cell.grade == demand.grade
   }
 }
 
 // Whether one demand holds a cell at or above a grade, and the other holds that cell, or one with a
 // worse input, below that grade.
-pub spec fn Table.is_conflict(self, obstacle: Obstacle) -> Bool {
+pub spec fn Table.is_conflict(self, obstacle: Obstacle, direction: Direction) -> Bool {
   (better, worse) = (obstacle.violation.better, obstacle.violation.worse)
   better < @cells.size
     and worse < @cells.size
     and is_no_worse(@axes, better, worse)
-    and holds_up(@cells[better], obstacle.at_least)
-    and holds_down(@cells[worse], obstacle.at_most)
+    and holds_up(@cells[better], obstacle.at_least, direction)
+    and holds_down(@cells[worse], obstacle.at_most, direction)
     and obstacle.at_least.grade > obstacle.at_most.grade
 }
 
 // Whether an obstacle is a conflict, and is two locked cells if any two contradict each other.
-pub spec fn Table.is_obstacle(self, obstacle: Obstacle) -> Bool {
-  @is_conflict(obstacle)
+pub spec fn Table.is_obstacle(self, obstacle: Obstacle, direction: Direction) -> Bool {
+  @is_conflict(obstacle, direction)
     and if @is_sound(@locked_grading()) {
       obstacle.at_least.kind != :lock or obstacle.at_most.kind != :lock
     } else {
@@ -222,12 +224,15 @@ pub spec fn Table.is_obstacle(self, obstacle: Obstacle) -> Bool {
     }
 }
 
-// Whether a grading is consistent, keeps the locked cells, and has the same blanks.
-pub spec fn Table.is_repair(self, grading: [Size?]) -> Bool {
+// Whether a grading is consistent, keeps the locked cells and the direction, and has the same
+// blanks.
+pub spec fn Table.is_repair(self, grading: [Size?], direction: Direction) -> Bool {
   grading.size == @cells.size and @is_consistent_with(grading) and every at, cell in @cells {
     (grading[at] is none) == (cell.grade is none)
       and (grading[at] is not some(grade) or grade < @grades.size)
       and (not cell.is_locked or grading[at] == cell.grade)
+      and (direction != :raise_only or @rise(grading, at) >= 0)
+      and (direction != :lower_only or @rise(grading, at) <= 0)
   }
 }
 

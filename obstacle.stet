@@ -1,7 +1,10 @@
 // What a repair has to keep to, and why that can be impossible.
 part of monotone
 
-pub type DemandKind = lock | floor | ceiling
+// Which ways a repair may move a grade.
+pub type Direction = either_way | raise_only | lower_only
+
+pub type DemandKind = lock | floor | ceiling | direction
 
 // Something that holds a cell at or above a grade, or at or below it.
 pub data Demand { kind: DemandKind, grade: Size }
@@ -19,35 +22,37 @@ Obstacle is Shown {
 }
 
 // The grades that each cell's own demands leave it, which may be none.
-fn Table.demanded_ranges(self) -> List<Range> {
+fn Table.demanded_ranges(self, direction: Direction) -> List<Range> {
   @cells.map(cell => Range {
-    low: cell.at_least()?.grade else 0,
-    high: cell.at_most()?.grade else (@grades.size - 1),
+    low: cell.at_least(direction)?.grade else 0,
+    high: cell.at_most(direction)?.grade else (@grades.size - 1),
   })
 }
 
 // The strictest demand that holds a cell up.
-fn Cell.at_least(self) -> Demand? {
+fn Cell.at_least(self, direction: Direction) -> Demand? {
   if @grade is some(grade) and (@floor is not some(floor) or grade >= floor) {
     if @is_locked { return Demand { kind: :lock, grade } }
+    if direction == :raise_only and @floor != grade { return Demand { kind: :direction, grade } }
   }
 
   Demand { kind: :floor, grade: try @floor }
 }
 
 // The strictest demand that holds a cell down.
-fn Cell.at_most(self) -> Demand? {
+fn Cell.at_most(self, direction: Direction) -> Demand? {
   if @grade is some(grade) and (@ceiling is not some(ceiling) or grade <= ceiling) {
     if @is_locked { return Demand { kind: :lock, grade } }
+    if direction == :lower_only and @ceiling != grade { return Demand { kind: :direction, grade } }
   }
 
   Demand { kind: :ceiling, grade: try @ceiling }
 }
 
 // The obstacle for two cells whose demanded ranges clash, unless two locks contradict each other.
-fn Table.obstacle_for(self, clash: Violation) -> Obstacle {
-  proved require is_clash(@order, @demanded_ranges(), clash.better, clash.worse)
-  claim @is_obstacle(result)
+fn Table.obstacle_for(self, clash: Violation, direction: Direction) -> Obstacle {
+  proved require is_clash(@order, @demanded_ranges(direction), clash.better, clash.worse)
+  claim @is_obstacle(result, direction)
 
   locks = @locked_ranges()
   _ = limits.tighten(@order, locks) catch violation {
@@ -59,8 +64,8 @@ fn Table.obstacle_for(self, clash: Violation) -> Obstacle {
     }
   }
 
-  at_least = @cells[clash.better].at_least() else panic("only a demand narrows a range")
-  at_most = @cells[clash.worse].at_most() else panic("only a demand narrows a range")
+  at_least = @cells[clash.better].at_least(direction) else panic("only a demand narrows a range")
+  at_most = @cells[clash.worse].at_most(direction) else panic("only a demand narrows a range")
   description = @explain_conflict(clash, at_least, at_most)
   Obstacle { violation: clash, at_least, at_most, description }
 }
@@ -85,6 +90,7 @@ fn Table.describe_demand(self, demand: Demand) -> Text {
     :lock => "its lock"
     :floor => "its floor"
     :ceiling => "its ceiling"
+    :direction => "the repair's direction"
   }
 
   "{@grades[demand.grade]} by {cause}"

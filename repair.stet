@@ -6,22 +6,23 @@ pub data Repair { table: Table, changes: List<Change>, cost: i128 }
 // A cell whose grade was changed.
 pub data Change { cell: Size, from: Size, to: Size }
 
-// The cheapest way to make the table consistent without changing a locked cell. Blanks stay blank.
-// Of several cheapest repairs it takes the fewest steps, and then the most severe grades.
-pub fn Table.repair(self) -> Repair fails Obstacle {
+// The cheapest way to make the table consistent without changing a locked cell, or moving a grade
+// against the direction. Blanks stay blank. Of several cheapest repairs it takes the fewest steps,
+// and then the most severe grades.
+pub fn Table.repair(self, direction: Direction = :either_way) -> Repair fails Obstacle {
   // It fails just when two demands conflict. It names them, and no repair exists.
-  claim if fails obstacle { @is_obstacle(obstacle) }
+  claim if fails obstacle { @is_obstacle(obstacle, direction) }
   claim if succeeds {
-    every other: Obstacle { not @is_conflict(other) }
+    every other: Obstacle { not @is_conflict(other, direction) }
   }
 
   claim if fails {
-    every rival: List<Size?> { not @is_repair(rival) }
+    every rival: List<Size?> { not @is_repair(rival, direction) }
   }
 
   // The repaired table is consistent, and its bounds, locked cells and blanks are as they were.
   claim if succeeds {
-    result.table.is_regrading_of(self) and @is_repair(result.table.grading())
+    result.table.is_regrading_of(self) and @is_repair(result.table.grading(), direction)
   }
 
   claim if succeeds { result.table.is_consistent_with(result.table.grading()) }
@@ -32,14 +33,14 @@ pub fn Table.repair(self) -> Repair fails Obstacle {
   claim if succeeds { result.cost == @cost_of(result.table.grading()) }
   claim if succeeds {
     every rival: List<Size?> {
-      if @is_repair(rival) { @is_no_dearer(result.table.grading(), rival) }
+      if @is_repair(rival, direction) { @is_no_dearer(result.table.grading(), rival) }
     }
   }
 
   // No repair that ties with it has a more severe grade in any cell.
   claim if succeeds {
     every rival: List<Size?> {
-      if @is_repair(rival) { @wins_any_tie(result.table.grading(), rival) }
+      if @is_repair(rival, direction) { @wins_any_tie(result.table.grading(), rival) }
     }
   }
 
@@ -48,7 +49,9 @@ pub fn Table.repair(self) -> Repair fails Obstacle {
     succeeds and identical(result.table, self) and result.cost == 0 and result.changes == []
   }
 
-  ranges = limits.tighten(@order, @demanded_ranges()) catch clash { fail @obstacle_for(clash) }
+  ranges = limits.tighten(@order, @demanded_ranges(direction)) catch clash {
+    fail @obstacle_for(clash, direction)
+  }
 
   // This is more than the steps in any repair.
   scale = i128(@cells.size) * @grades.size
@@ -58,17 +61,17 @@ pub fn Table.repair(self) -> Repair fails Obstacle {
   repair = @regraded(grades)
 
   spec grading = repair.table.grading()
-  proof rising_grades_are_a_repair(self, tight, grades, grading)
+  proof rising_grades_are_a_repair(self, direction, tight, grades, grading)
   prove every rival: List<Size?> {
-    if @is_repair(rival) {
+    if @is_repair(rival, direction) {
       @is_no_dearer(grading, rival) and @wins_any_tie(grading, rival)
     }
   } by {
-    beats_rival(self, tight, goals, scale, grades, grading, rival)
+    beats_rival(self, direction, tight, goals, scale, grades, grading, rival)
   }
 
   proof if @is_consistent_with(@grading()) {
-    no_dearer_than_nothing(self, grading)
+    no_dearer_than_nothing(self, direction, grading)
     prove repair.table.cells == @cells
   }
 

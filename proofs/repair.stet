@@ -23,9 +23,10 @@ spec fn Table.grading_from(self, grades: [Int]) -> [Size?] {
     .map(at => if @cells[at].grade is none { none } else { Size.of(grades[at]) })
 }
 
-spec fn Table.are_lock_limits(self, tight: [Range]) -> Bool {
-  tight.size == @cells.size
-    and every cell, range in tight { is_tightened(@order, @locked_ranges(), cell, range) }
+spec fn Table.are_demand_limits(self, tight: [Range], direction: Direction) -> Bool {
+  tight.size == @cells.size and every cell, range in tight {
+    is_tightened(@order, @demanded_ranges(direction), cell, range)
+  }
 }
 
 spec fn Table.are_goals(self, goals: [Goal], scale: Int) -> Bool {
@@ -40,10 +41,18 @@ spec fn Table.are_goals(self, goals: [Goal], scale: Int) -> Bool {
   }
 }
 
-proof fn rising_grades_are_a_repair(table: Table, tight: [Range], grades: [Int], grading: [Size?]) {
-  require table.are_lock_limits(tight), is_within(tight, grades), table.order.is_rising(grades)
+proof fn rising_grades_are_a_repair(
+  table: Table,
+  direction: Direction,
+  tight: [Range],
+  grades: [Int],
+  grading: [Size?],
+) {
+  require table.are_demand_limits(tight, direction),
+    is_within(tight, grades),
+    table.order.is_rising(grades)
   require table.agrees(grades, grading)
-  claim table.is_repair(grading)
+  claim table.is_repair(grading, direction)
 
   prove every better in 0..grading.size {
     every worse in 0..grading.size { not table.violates(grading, better, worse) }
@@ -98,23 +107,37 @@ proof fn floors_rise(order: Order, grading: [Size?], from: Int, to: Int) {
 }
 
 // Filling in a repair's blanks gives one of the answers that the solver considered.
-proof fn repair_can_be_filled_in(table: Table, tight: [Range], rival: [Size?]) {
-  require table.are_lock_limits(tight), table.is_repair(rival)
+proof fn repair_can_be_filled_in(
+  table: Table,
+  direction: Direction,
+  tight: [Range],
+  rival: [Size?],
+) {
+  require table.are_demand_limits(tight, direction), table.is_repair(rival, direction)
 
   spec filled = filled_in(table.order, rival)
   claim table.order.is_rising(filled) and is_within(tight, filled) and table.agrees(filled, rival)
 
-  (order, locks) = (table.order, table.locked_ranges())
+  (order, demanded) = (table.order, table.demanded_ranges(direction))
   prove every link in order.links { filled[link.better] <= filled[link.worse] } by {
     link_leads(order, link.better, link.worse)
     floors_rise(order, rival, link.better, link.worse)
   }
 
-  prove every cell, range in locks { range.low <= filled[cell] <= range.high }
+  prove every cell, range in demanded { range.low <= filled[cell] <= range.high }
 }
 
-proof fn scaled_cost(table: Table, goals: [Goal], scale: Int, grades: [Int], grading: [Size?]) {
-  require table.are_goals(goals, scale), table.agrees(grades, grading), table.is_repair(grading)
+proof fn scaled_cost(
+  table: Table,
+  direction: Direction,
+  goals: [Goal],
+  scale: Int,
+  grades: [Int],
+  grading: [Size?],
+) {
+  require table.are_goals(goals, scale),
+    table.agrees(grades, grading),
+    table.is_repair(grading, direction)
   claim total_cost(goals, grades) == scale * table.cost_of(grading) + table.steps_to(grading)
   claim 0 <= table.steps_to(grading) < scale
 
@@ -135,6 +158,7 @@ proof fn scaled_cost(table: Table, goals: [Goal], scale: Int, grades: [Int], gra
 
 proof fn beats_rival(
   table: Table,
+  direction: Direction,
   tight: [Range],
   goals: [Goal],
   scale: Int,
@@ -142,8 +166,10 @@ proof fn beats_rival(
   grading: [Size?],
   rival: [Size?],
 ) {
-  require table.are_lock_limits(tight), table.are_goals(goals, scale), table.agrees(grades, grading)
-  require table.is_repair(grading), table.is_repair(rival)
+  require table.are_demand_limits(tight, direction),
+    table.are_goals(goals, scale),
+    table.agrees(grades, grading)
+  require table.is_repair(grading, direction), table.is_repair(rival, direction)
   require every other: Numbers {
     if table.order.is_rising(other.items) and is_within(tight, other.items) {
       is_preferred(goals, grades, other.items)
@@ -153,13 +179,13 @@ proof fn beats_rival(
   claim table.is_no_dearer(grading, rival) and table.wins_any_tie(grading, rival)
 
   filled = Numbers { items: filled_in(table.order, rival) }
-  repair_can_be_filled_in(table, tight, rival)
-  scaled_cost(table, goals, scale, grades, grading)
-  scaled_cost(table, goals, scale, filled.items, rival)
+  repair_can_be_filled_in(table, direction, tight, rival)
+  scaled_cost(table, direction, goals, scale, grades, grading)
+  scaled_cost(table, direction, goals, scale, filled.items, rival)
 }
 
-proof fn no_dearer_than_nothing(table: Table, grading: [Size?]) {
-  require table.is_repair(grading), table.is_no_dearer(grading, table.grading())
+proof fn no_dearer_than_nothing(table: Table, direction: Direction, grading: [Size?]) {
+  require table.is_repair(grading, direction), table.is_no_dearer(grading, table.grading())
   claim grading == table.grading() and table.cost_of(grading) == 0
 
   prove table.cost_of(table.grading()) == 0 and table.steps_to(table.grading()) == 0

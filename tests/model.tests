@@ -1,6 +1,6 @@
 // Random tables, and a slow model of them that's written from the spec and shares no code with the
 // package.
-import monotone { Axis, Demand, Obstacle, StepCost, Table }
+import monotone { Axis, Demand, Direction, Obstacle, StepCost, Table }
 import random
 import ./examples { numbered }
 
@@ -165,7 +165,7 @@ pub fn Model.locked_grades(self) -> List<Size?> {
 
 // Whether the table has both demands and they conflict. If two locked cells contradict each other,
 // it has to be such a pair.
-pub fn Model.is_obstacle(self, obstacle: Obstacle) -> Bool {
+pub fn Model.is_obstacle(self, obstacle: Obstacle, direction: Direction) -> Bool {
   (better, worse) = (obstacle.violation.better, obstacle.violation.worse)
   (at_least, at_most) = (obstacle.at_least, obstacle.at_most)
   are_locks = at_least.kind == :lock and at_most.kind == :lock
@@ -173,6 +173,8 @@ pub fn Model.is_obstacle(self, obstacle: Obstacle) -> Bool {
     and at_least.grade > at_most.grade
     and (at_least.kind != :ceiling and @has_demand(better, at_least))
     and (at_most.kind != :floor and @has_demand(worse, at_most))
+    and (at_least.kind != :direction or direction == :raise_only)
+    and (at_most.kind != :direction or direction == :lower_only)
     and are_locks == not @violations(@locked_grades()).is_empty()
 }
 
@@ -182,6 +184,7 @@ fn Model.has_demand(self, at: Int, demand: Demand) -> Bool {
     :lock => cell.is_locked and cell.grade == demand.grade
     :floor => cell.floor == demand.grade
     :ceiling => cell.ceiling == demand.grade
+    :direction => cell.grade == demand.grade
   }
 }
 
@@ -199,8 +202,8 @@ pub fn Model.price(self, grades: [Size?]) -> (Int, Int) {
   (cost, steps)
 }
 
-// Every way to regrade the unlocked cells that leaves no violation and no breach.
-pub fn Model.all_repairs(self) -> List<List<Size?>> {
+// Every way to regrade the unlocked cells in this direction that leaves no violation and no breach.
+pub fn Model.all_repairs(self, direction: Direction) -> List<List<Size?>> {
   var repairs: List<List<Size?>> = [[]]
   for at, cell in @table.cells {
     var choices: List<Size?> = if cell.is_locked or cell.grade is none {
@@ -210,6 +213,14 @@ pub fn Model.all_repairs(self) -> List<List<Size?>> {
     }
 
     choices.retain(choice => not @is_in_breach(at, choice))
+    if direction == :raise_only {
+      choices.retain(choice => (choice else 0) >= (cell.grade else 0))
+    }
+
+    if direction == :lower_only {
+      choices.retain(choice => (choice else 0) <= (cell.grade else 0))
+    }
+
     repairs = repairs.flat_map(start => choices.map(choice => start + [choice]))
     repairs.retain(start => @violations(start).is_empty())
   }

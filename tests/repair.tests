@@ -1,4 +1,4 @@
-import monotone { Change, Demand, Obstacle, StepCost, Table, Violation }
+import monotone { Change, Demand, Direction, Obstacle, StepCost, Table, Violation }
 import ./examples { grid, hazards, high, medium, numbered, numbered_axis, risk_matrix, row }
 import ./model { random_bounded_model, random_model }
 
@@ -109,9 +109,10 @@ test "the repair is the best of all that the model can list" (seed: u64) {
     random_model(seed, max_cells, max_grades)
   }
 
-  rivals = model.all_repairs()
-  repair = model.table.repair() catch obstacle {
-    expect rivals.is_empty() and model.is_obstacle(obstacle)
+  direction = each(Direction.all)
+  rivals = model.all_repairs(direction)
+  repair = model.table.repair(direction) catch obstacle {
+    expect rivals.is_empty() and model.is_obstacle(obstacle, direction)
     return
   }
 
