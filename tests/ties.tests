@@ -1,7 +1,8 @@
 // Checks the very grades of repairs that are too large to try every rival of, at any cost. The
 // textbook network has a node for each cell and threshold. Its weights put cost before steps and
 // steps before severity, so that just one cut is the least.
-import ./model { Model, random_model }
+import monotone { Direction }
+import ./model { Model, random_bounded_model, random_model }
 
 // More than all of the other capacities together.
 const uncuttable: i128 = i128(1) << 100
@@ -48,7 +49,7 @@ fn Network.source_side(edit self, source: Int, sink: Int) -> List<Bool> {
   }
 }
 
-fn best_grades(model: Model) -> List<Size?> {
+fn best_grades(model: Model, direction: Direction) -> List<Size?> {
   (cells, thresholds) = (model.table.cells, model.table.grades.size - 1)
   (source, sink) = (cells.size * thresholds, cells.size * thresholds + 1)
   scale = i128(sink) + 1  // This is more than the steps or the sum of grades in any repair.
@@ -65,9 +66,17 @@ fn best_grades(model: Model) -> List<Size?> {
         }
       }
 
+      if cell.floor is some(floor) and floor > threshold { network.add(source, node, uncuttable) }
+      if cell.ceiling is some(ceiling) and ceiling <= threshold {
+        network.add(node, sink, uncuttable)
+      }
+
       grade = cell.grade else continue
+      is_held = cell.is_locked
+        or (direction == :raise_only and grade > threshold)
+        or (direction == :lower_only and grade <= threshold)
       cost = if grade > threshold { cell.cost.down } else { cell.cost.up }
-      weight = if cell.is_locked { uncuttable } else { (scale * cost + 1) * scale }
+      weight = if is_held { uncuttable } else { (scale * cost + 1) * scale }
       if grade > threshold {
         network.add(source, node, weight + 1)
       } else {
@@ -91,8 +100,34 @@ test "a larger table's repair has the very grades that the textbook method gives
       continue
     }
 
-    best = best_grades(model)
+    best = best_grades(model, :either_way)
     expect repair.table.cells.map(cell => cell.grade) == best
+    expect repair.cost == model.price(best).0
+    return
+  }
+}
+
+test "so has one with bounds, in any direction" (seed: u64, direction: Direction) {
+  set_time_limit(120s)
+  var model = random_bounded_model(seed, max_cells: 60, max_grades: 12)
+
+  // Each obstacle loses one of its demands in turn, so that every table gets repaired.
+  loop {
+    repair = model.table.repair(direction) catch obstacle {
+      expect model.is_obstacle(obstacle, direction)
+      (better, worse) = (obstacle.violation.better, obstacle.violation.worse)
+      match (obstacle.at_least.kind, obstacle.at_most.kind) {
+        (:lock, _) => model.table.unlock(better)
+        (_, :lock) => model.table.unlock(worse)
+        (:floor, _) => model.table.set_floor(better, none)
+        else => model.table.set_ceiling(worse, none)
+      }
+
+      continue
+    }
+
+    best = best_grades(model, direction)
+    expect repair.table.cells.map(cell => cell.grade) == best and model.is_consistent(best)
     expect repair.cost == model.price(best).0
     return
   }
