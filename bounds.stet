@@ -73,6 +73,7 @@ pub fn Table.breaches(self) -> List<Breach> {
       ceiling: bound_of(@cells[ceilings[cell]].ceiling, ceilings[cell]),
     }
 
+    proof fault_is_a_breach(self, breach)
     if breach.fault(@cells[cell].grade) is not none { breaches.push(breach) }
   }
 
@@ -96,7 +97,11 @@ fn Breach.fault(self, grade: Size?) -> Fault? {
 // A breach for a person to read, with just the bounds that are at fault.
 pub fn Table.explain_breach(self, breach: Breach) -> Text {
   require breach.cell < @cells.size
+  claim if @has_strictest_bounds(breach) and @is_in_breach(@grading(), breach.cell) {
+    @is_explanation_of(breach, result)
+  }
 
+  proof if @has_strictest_bounds(breach) { fault_is_a_breach(self, breach) }
   cell = @describe(breach.cell)
   fault = breach.fault(@cells[breach.cell].grade) else return "{cell} is within its bounds"
   match fault {
@@ -110,5 +115,8 @@ pub fn Table.explain_breach(self, breach: Breach) -> Text {
 }
 
 fn Table.describe_bound(self, bound: Bound) -> Text {
+  require bound.grade < @grades.size, bound.set_at < @cells.size
+  claim result == @bound_description_of(bound)
+
   "{@grades[bound.grade]}, set at {@levels_of(bound.set_at).join("/")}"
 }

@@ -74,6 +74,69 @@ pub spec fn Table.explanation_of(self, violation: Violation) -> [u8] {
   @description_of(violation.better) + " is a better input than " + @description_of(violation.worse)
 }
 
+// Whether a text names a breach's cell, the bounds at fault and where they're set.
+pub spec fn Table.is_explanation_of(self, breach: Breach, text: [u8]) -> Bool {
+  require @has_strictest_bounds(breach)
+
+  (cell, grade) = (@description_of(breach.cell), @cells[breach.cell].grade)
+  if breach.floor is some(floor)
+      and breach.ceiling is some(ceiling)
+      and floor.grade > ceiling.grade {
+    text
+      == "no grade for "
+        + cell
+        + " fits both the floor "
+        + @bound_description_of(floor)
+        + ", and the ceiling "
+        + @bound_description_of(ceiling)
+  } else if breach.floor is some(floor) and grade is some(actual) and actual < floor.grade {
+    text == cell + " is below the floor " + @bound_description_of(floor)
+  } else {
+    breach.ceiling is some(ceiling)
+      and (grade is some(actual) and actual > ceiling.grade)
+      and text == cell + " is above the ceiling " + @bound_description_of(ceiling)
+  }
+}
+
+pub spec fn Table.bound_description_of(self, bound: Bound) -> [u8] {
+  require bound.grade < @grades.size
+
+  @grades[bound.grade].bytes + ", set at " + levels_at(@axes, bound.set_at).join("/")
+}
+
+// How a person is told of two demands, unless both are locks.
+pub spec fn Table.conflict_explanation_of(
+  self,
+  cells: Violation,
+  at_least: Demand,
+  at_most: Demand,
+) -> [u8] {
+  require cells.better < @cells.size, cells.worse < @cells.size
+  require at_least.grade < @grades.size, at_most.grade < @grades.size
+
+  first = @description_of(cells.better) + " is held at or above " + @demand_description_of(at_least)
+  if cells.better == cells.worse {
+    first + ", and at or below " + @demand_description_of(at_most)
+  } else {
+    first
+      + ", but is a better input than "
+      + @description_of(cells.worse)
+      + ", which is held at or below "
+      + @demand_description_of(at_most)
+  }
+}
+
+pub spec fn Table.demand_description_of(self, demand: Demand) -> [u8] {
+  require demand.grade < @grades.size
+
+  @grades[demand.grade].bytes + match demand.kind {
+    :lock => " by its lock"
+    :floor => " by its floor"
+    :ceiling => " by its ceiling"
+    :direction => " by the repair's direction"
+  }
+}
+
 // Whether cell `a` has an input that's at least as good as cell `b`'s, on every axis.
 pub spec fn is_no_worse(axes: [Axis], a: Int, b: Int) -> Bool {
   last = axes.last() else return true
@@ -166,12 +229,15 @@ pub spec fn Table.is_ceiling_of(self, cell: Int, ceiling: Bound) -> Bool {
     and is_no_worse(@axes, cell, ceiling.set_at)
 }
 
-// Whether a range has every grade that would keep the table consistent, and no other.
+// Whether a range has every grade that would keep the table consistent and no other, and isn't
+// empty.
 pub spec fn Table.is_exact(self, blank: BlankRange) -> Bool {
-  blank.cell < @cells.size and blank.highest < @grades.size and every grade in 0..@grades.size {
-    @is_consistent_with(@grading().with_item_at(blank.cell, grade))
-      == (blank.lowest <= grade <= blank.highest)
-  }
+  blank.cell < @cells.size
+    and blank.lowest <= blank.highest < @grades.size
+    and every grade in 0..@grades.size {
+      @is_consistent_with(@grading().with_item_at(blank.cell, grade))
+        == (blank.lowest <= grade <= blank.highest)
+    }
 }
 
 // The grading with just the locked cells filled in.
@@ -215,7 +281,9 @@ pub spec fn Table.is_conflict(self, obstacle: Obstacle, direction: Direction) ->
 pub spec fn Table.is_obstacle(self, obstacle: Obstacle, direction: Direction) -> Bool {
   @is_conflict(obstacle, direction)
     and if @is_sound(@locked_grading()) {
-      obstacle.at_least.kind != :lock or obstacle.at_most.kind != :lock
+      (obstacle.at_least.kind != :lock or obstacle.at_most.kind != :lock)
+        and obstacle.description
+          == @conflict_explanation_of(obstacle.violation, obstacle.at_least, obstacle.at_most)
     } else {
       obstacle.at_least.kind == :lock
         and obstacle.at_most.kind == :lock
@@ -233,6 +301,22 @@ pub spec fn Table.is_repair(self, grading: [Size?], direction: Direction) -> Boo
       and (not cell.is_locked or grading[at] == cell.grade)
       and (direction != :raise_only or @rise(grading, at) >= 0)
       and (direction != :lower_only or @rise(grading, at) <= 0)
+  }
+}
+
+// Whether no grade is below an earlier table's floor on that input or a better one, or above its
+// ceiling on that input or a worse one, or has moved against the direction.
+pub spec fn Table.meets_policy_of(self, earlier: Table, direction: Direction) -> Bool {
+  @cells.size == earlier.cells.size and every at, cell in @cells {
+    if cell.grade is some(grade) {
+      earlier.cells[at].grade is some(was)
+        and (direction != :raise_only or grade >= was)
+        and (direction != :lower_only or grade <= was)
+        and every other, setter in earlier.cells {
+          (not is_no_worse(earlier.axes, other, at) or grade >= (setter.floor else grade))
+            and (not is_no_worse(earlier.axes, at, other) or grade <= (setter.ceiling else grade))
+        }
+    }
   }
 }
 

@@ -7,7 +7,7 @@
 
 pub module
 
-part bounds, meaning, obstacle, proofs/monotone, proofs/repair, repair
+part bounds, meaning, obstacle, proofs/bounds, proofs/monotone, proofs/repair, repair
 
 import ./axis as axis_module
 import ./core/cheapest { Goal, cell_cost, is_preferred, is_within, total_cost }
@@ -244,6 +244,7 @@ pub fn Table.unlock(edit self, cell: Size) {
 pub fn Table.is_consistent(self) -> Bool {
   claim result == @is_consistent_with(@grading())
 
+  proof clashes_are_inconsistencies(self, @grading(), @bounded_ranges())
   _ = limits.tighten(@order, @bounded_ranges()) catch _ { return false }
   true
 }
@@ -278,6 +279,7 @@ pub fn Table.blank_ranges(self) -> List<BlankRange> fails Inconsistent | InBreac
     @is_sound(@grading())
       and @is_in_breach(@grading(), problem.breach.cell)
       and @has_strictest_bounds(problem.breach)
+      and @is_explanation_of(problem.breach, problem.description)
   }
 
   claim if succeeds {
@@ -290,6 +292,7 @@ pub fn Table.blank_ranges(self) -> List<BlankRange> fails Inconsistent | InBreac
   }
 
   proof clashes_are_violations(self, @grading(), @graded_ranges())
+  proof clashes_are_inconsistencies(self, @grading(), @bounded_ranges())
   ranges = limits.tighten(@order, @bounded_ranges()) catch _ {
     _ = limits.tighten(@order, @graded_ranges()) catch violation {
       fail Inconsistent { violation, description: @explain(violation) }
@@ -329,6 +332,8 @@ fn Table.graded_ranges(self) -> List<Range> {
 
 // The same, within each cell's own bounds. A grade that breaks one of those leaves an empty range.
 fn Table.bounded_ranges(self) -> List<Range> {
+  claim @confines(@grading(), result)
+
   @cells.map(cell => {
     pinned = range_for(cell.grade, @grades.size)
     Range {

@@ -23,6 +23,8 @@ Obstacle is Shown {
 
 // The grades that each cell's own demands leave it, which may be none.
 fn Table.demanded_ranges(self, direction: Direction) -> List<Range> {
+  claim @are_demands(result, direction)
+
   @cells.map(cell => Range {
     low: cell.at_least(direction)?.grade else 0,
     high: cell.at_most(direction)?.grade else (@grades.size - 1),
@@ -55,6 +57,7 @@ fn Table.obstacle_for(self, clash: Violation, direction: Direction) -> Obstacle 
   claim @is_obstacle(result, direction)
 
   locks = @locked_ranges()
+  proof clashes_are_violations(self, @locked_grading(), locks)
   _ = limits.tighten(@order, locks) catch violation {
     return Obstacle {
       violation,
@@ -78,14 +81,21 @@ fn Table.locked_ranges(self) -> List<Range> {
 }
 
 fn Table.explain_conflict(self, cells: Violation, at_least: Demand, at_most: Demand) -> Text {
+  require cells.better < @cells.size, cells.worse < @cells.size
+  require at_least.grade < @grades.size, at_most.grade < @grades.size
+  claim result == @conflict_explanation_of(cells, at_least, at_most)
+
   (better, worse) = (@describe(cells.better), @describe(cells.worse))
-  above = "at or above {@describe_demand(at_least)}"
-  below = "at or below {@describe_demand(at_most)}"
-  if cells.better == cells.worse { return "{better} is held {above}, and {below}" }
-  "{better} is held {above}, but is a better input than {worse}, which is held {below}"
+  (lowest, highest) = (@describe_demand(at_least), @describe_demand(at_most))
+  first = "{better} is held at or above {lowest}"
+  if cells.better == cells.worse { return "{first}, and at or below {highest}" }
+  "{first}, but is a better input than {worse}, which is held at or below {highest}"
 }
 
 fn Table.describe_demand(self, demand: Demand) -> Text {
+  require demand.grade < @grades.size
+  claim result == @demand_description_of(demand)
+
   cause = match demand.kind {
     :lock => "its lock"
     :floor => "its floor"

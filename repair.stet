@@ -27,6 +27,7 @@ pub fn Table.repair(self, direction: Direction = :either_way) -> Repair fails Ob
 
   claim if succeeds { result.table.is_consistent_with(result.table.grading()) }
   claim if succeeds { result.table.keeps_locks_of(self) }
+  claim if succeeds { result.table.meets_policy_of(self, direction) }
   claim if succeeds { @are_changes_to(result.table.grading(), result.changes) }
 
   // The cost is the true one. No repair is cheaper, and none that's as cheap takes fewer steps.
@@ -50,7 +51,16 @@ pub fn Table.repair(self, direction: Direction = :either_way) -> Repair fails Ob
   }
 
   ranges = limits.tighten(@order, @demanded_ranges(direction)) catch clash {
+    prove every rival: List<Size?> { not @is_repair(rival, direction) } by {
+      if @is_repair(rival, direction) { repair_leaves_no_clash(self, direction, rival) }
+    }
+
+    prove not @is_repair(@grading(), direction)
     fail @obstacle_for(clash, direction)
+  }
+
+  prove every other: Obstacle { not @is_conflict(other, direction) } by {
+    if @is_conflict(other, direction) { conflict_is_a_clash(self, direction, other) }
   }
 
   // This is more than the steps in any repair.
@@ -62,6 +72,7 @@ pub fn Table.repair(self, direction: Direction = :either_way) -> Repair fails Ob
 
   spec grading = repair.table.grading()
   proof rising_grades_are_a_repair(self, direction, tight, grades, grading)
+  proof regrading_keeps_consistency(self, repair.table, grading)
   prove every rival: List<Size?> {
     if @is_repair(rival, direction) {
       @is_no_dearer(grading, rival) and @wins_any_tie(grading, rival)

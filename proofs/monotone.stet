@@ -50,11 +50,3 @@ proof fn clashes_are_violations(table: Table, grading: [Size?], ranges: [Range])
 
   claim has_no_clash(table.order, ranges) == table.is_sound(grading)
 }
-
-proof fn tight_range_is_exact(table: Table, ranges: [Range], cell: Int, tight: Range, grade: Size) {
-  require table.pins(table.grading(), ranges), table.is_sound(table.grading())
-  require 0 <= cell < ranges.size, table.cells[cell].grade is none, grade < table.grades.size
-  require is_tightened(table.order, ranges, cell, tight)
-  claim table.is_sound(table.grading().with_item_at(cell, grade))
-    == (tight.low <= grade <= tight.high)
-}

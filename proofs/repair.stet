@@ -41,6 +41,15 @@ spec fn Table.are_goals(self, goals: [Goal], scale: Int) -> Bool {
   }
 }
 
+// Whether each range has just the grades that its cell's own demands leave it.
+spec fn Table.are_demands(self, ranges: [Range], direction: Direction) -> Bool {
+  ranges.size == @cells.size and every at, cell in @cells {
+    up_to = if cell.is_locked or direction == :raise_only { cell.grade } else { none }
+    down_to = if cell.is_locked or direction == :lower_only { cell.grade } else { none }
+    ranges[at].low == @lowest(cell, up_to) and ranges[at].high == @highest(cell, down_to)
+  }
+}
+
 proof fn rising_grades_are_a_repair(
   table: Table,
   direction: Direction,
@@ -48,62 +57,42 @@ proof fn rising_grades_are_a_repair(
   grades: [Int],
   grading: [Size?],
 ) {
-  require table.are_demand_limits(tight, direction),
-    is_within(tight, grades),
-    table.order.is_rising(grades)
-  require table.agrees(grades, grading)
+  require table.are_demand_limits(tight, direction), is_within(tight, grades)
+  require table.order.is_rising(grades), table.agrees(grades, grading)
   claim table.is_repair(grading, direction)
 
-  prove every better in 0..grading.size {
-    every worse in 0..grading.size { not table.violates(grading, better, worse) }
-  } by {
-    rises_along(table.order, grades, better, worse)
-  }
+  prove is_within(table.demanded_ranges(direction), grades)
+
+  ranges = table.confining(grading)
+  rising_grades_are_consistent(table, grading, ranges, grades)
 }
 
-// The most severe grade up to a cell, among the first `count` cells, or else 0.
-spec fn floor_at(order: Order, grading: [Size?], cell: Int, count: Int) -> Int {
-  require 0 <= count <= grading.size
-  decreases count
-  claim result >= 0
-  claim every other in 0..count {
-    if order.leads(other, cell) and grading[other] is some(grade) { grade <= result }
-  }
+// Filling in a repair's blanks gives grades that meet every demand.
+proof fn repair_meets_demands(table: Table, direction: Direction, rival: [Size?]) {
+  require table.is_repair(rival, direction)
 
-  claim result == 0 or any other in 0..count {
-    order.leads(other, cell) and grading[other] is some(grade) and grade == result
-  }
+  spec filled = filled_in(table.order, table.confining(rival))
+  claim table.order.is_rising(filled) and table.agrees(filled, rival)
+  claim is_within(table.demanded_ranges(direction), filled)
 
-  if count == 0 { return 0 }
-  earlier = floor_at(order, grading, cell, count - 1)
-  if order.leads(count - 1, cell) and grading[count - 1] is some(grade) and grade > earlier {
-    grade
-  } else {
-    earlier
-  }
+  clashes_are_inconsistencies(table, rival, table.confining(rival))
+  filling_fits(table.order, table.confining(rival))
 }
 
-// Gives each blank the mildest grade that it can have.
-spec fn filled_in(order: Order, grading: [Size?]) -> [Int] {
-  opaque
+proof fn repair_leaves_no_clash(table: Table, direction: Direction, rival: [Size?]) {
+  require table.is_repair(rival, direction)
+  claim has_no_clash(table.order, table.demanded_ranges(direction))
 
-  claim result.size == grading.size
-  claim every cell in 0..grading.size {
-    result[cell] == floor_at(order, grading, cell, grading.size)
-  }
-
-  range_list(0, grading.size).map(cell => floor_at(order, grading, cell, grading.size))
+  repair_meets_demands(table, direction, rival)
+  filled = filled_in(table.order, table.confining(rival))
+  rising_grades_leave_no_clash(table.order, table.demanded_ranges(direction), filled)
 }
 
-proof fn floors_rise(order: Order, grading: [Size?], from: Int, to: Int) {
-  require order.leads(from, to)
-  claim floor_at(order, grading, from, grading.size) <= floor_at(order, grading, to, grading.size)
+proof fn conflict_is_a_clash(table: Table, direction: Direction, obstacle: Obstacle) {
+  require table.is_conflict(obstacle, direction)
 
-  prove every other in 0..grading.size {
-    if order.leads(other, from) { order.leads(other, to) }
-  } by {
-    leads_on(order, other, from, to)
-  }
+  spec cells = obstacle.violation
+  claim is_clash(table.order, table.demanded_ranges(direction), cells.better, cells.worse)
 }
 
 // Filling in a repair's blanks gives one of the answers that the solver considered.
@@ -115,16 +104,17 @@ proof fn repair_can_be_filled_in(
 ) {
   require table.are_demand_limits(tight, direction), table.is_repair(rival, direction)
 
-  spec filled = filled_in(table.order, rival)
+  spec filled = filled_in(table.order, table.confining(rival))
   claim table.order.is_rising(filled) and is_within(tight, filled) and table.agrees(filled, rival)
 
-  (order, demanded) = (table.order, table.demanded_ranges(direction))
-  prove every link in order.links { filled[link.better] <= filled[link.worse] } by {
-    link_leads(order, link.better, link.worse)
-    floors_rise(order, rival, link.better, link.worse)
+  repair_meets_demands(table, direction, rival)
+  prove every a in 0..filled.size {
+    every b in 0..filled.size {
+      if table.order.leads(a, b) { filled[a] <= filled[b] }
+    }
+  } by {
+    rises_along(table.order, filled, a, b)
   }
-
-  prove every cell, range in demanded { range.low <= filled[cell] <= range.high }
 }
 
 proof fn scaled_cost(
@@ -178,7 +168,7 @@ proof fn beats_rival(
 
   claim table.is_no_dearer(grading, rival) and table.wins_any_tie(grading, rival)
 
-  filled = Numbers { items: filled_in(table.order, rival) }
+  filled = Numbers { items: filled_in(table.order, table.confining(rival)) }
   repair_can_be_filled_in(table, direction, tight, rival)
   scaled_cost(table, direction, goals, scale, grades, grading)
   scaled_cost(table, direction, goals, scale, filled.items, rival)
