@@ -63,6 +63,7 @@ pub fn Table.breaches(self) -> List<Breach> {
 
   var breaches = List<Breach>()
   for cell in 0..@cells.size {
+    // The breaches so far are those of the cells before this one.
     invariant breaches.map(breach => Int(breach.cell))
       == range_list(0, cell).filter(at => @is_in_breach(@grading(), at))
     invariant every breach in breaches { @has_strictest_bounds(breach) }

@@ -51,17 +51,12 @@ pub fn Table.repair(self, direction: Direction = :either_way) -> Repair fails Ob
   }
 
   ranges = limits.tighten(@order, @demanded_ranges(direction)) catch clash {
-    prove every rival: List<Size?> { not @is_repair(rival, direction) } by {
-      if @is_repair(rival, direction) { repair_leaves_no_clash(self, direction, rival) }
-    }
+    prove every rival: List<Size?> { not @is_repair(rival, direction) }
 
-    prove not @is_repair(@grading(), direction)
     fail @obstacle_for(clash, direction)
   }
 
-  prove every other: Obstacle { not @is_conflict(other, direction) } by {
-    if @is_conflict(other, direction) { conflict_is_a_clash(self, direction, other) }
-  }
+  prove every other: Obstacle { not @is_conflict(other, direction) }
 
   // This is more than the steps in any repair.
   scale = i128(@cells.size) * @grades.size

@@ -59,17 +59,6 @@ spec fn filled_in(order: Order, ranges: [Range]) -> [Int] {
   range_list(0, ranges.size).map(cell => floor_at(order, ranges, cell, ranges.size))
 }
 
-proof fn floors_rise(order: Order, ranges: [Range], from: Int, to: Int) {
-  require order.leads(from, to)
-  claim floor_at(order, ranges, from, ranges.size) <= floor_at(order, ranges, to, ranges.size)
-
-  prove every other in 0..ranges.size {
-    if order.leads(other, from) { order.leads(other, to) }
-  } by {
-    leads_on(order, other, from, to)
-  }
-}
-
 proof fn filling_fits(order: Order, ranges: [Range]) {
   require ranges.size == order.size, has_no_clash(order, ranges)
   require every range in ranges { range.high >= 0 }
@@ -79,18 +68,6 @@ proof fn filling_fits(order: Order, ranges: [Range]) {
 
   prove every link in order.links { filled[link.better] <= filled[link.worse] } by {
     link_leads(order, link.better, link.worse)
-    floors_rise(order, ranges, link.better, link.worse)
-  }
-}
-
-proof fn rising_grades_leave_no_clash(order: Order, ranges: [Range], grades: [Int]) {
-  require order.is_rising(grades), is_within(ranges, grades)
-  claim has_no_clash(order, ranges)
-
-  prove every better in 0..ranges.size {
-    every worse in 0..ranges.size { not is_clash(order, ranges, better, worse) }
-  } by {
-    if order.leads(better, worse) { rises_along(order, grades, better, worse) }
   }
 }
 
@@ -116,21 +93,6 @@ proof fn rising_grades_are_consistent(
   }
 }
 
-proof fn clash_is_inconsistent(
-  table: Table,
-  grading: [Size?],
-  ranges: [Range],
-  better: Int,
-  worse: Int,
-) {
-  require table.confines(grading, ranges), is_clash(table.order, ranges, better, worse)
-  claim table.violates(grading, better, worse)
-    or table.is_in_breach(grading, better)
-    or table.is_in_breach(grading, worse)
-
-  prove is_no_worse(table.axes, better, better) and is_no_worse(table.axes, worse, worse)
-}
-
 proof fn clashes_are_inconsistencies(table: Table, grading: [Size?], ranges: [Range]) {
   require table.confines(grading, ranges)
   claim has_no_clash(table.order, ranges) == table.is_consistent_with(grading)
@@ -138,14 +100,6 @@ proof fn clashes_are_inconsistencies(table: Table, grading: [Size?], ranges: [Ra
   if has_no_clash(table.order, ranges) {
     filling_fits(table.order, ranges)
     rising_grades_are_consistent(table, grading, ranges, filled_in(table.order, ranges))
-  }
-
-  prove every better in 0..ranges.size {
-    every worse in 0..ranges.size {
-      if is_clash(table.order, ranges, better, worse) { not table.is_consistent_with(grading) }
-    }
-  } by {
-    clash_is_inconsistent(table, grading, ranges, better, worse)
   }
 }
 
@@ -168,10 +122,8 @@ proof fn fault_is_a_breach(table: Table, breach: Breach) {
 
   (lowest, highest) =
     (breach.floor?.grade else 0, breach.ceiling?.grade else (table.grades.size - 1))
-  prove every grade in 0..table.grades.size {
-    table.allows(breach.cell, grade) == (lowest <= grade <= highest)
-  }
 
+  // If any grade fits, the mildest that the floor allows does.
   prove table.allows(breach.cell, lowest) == (lowest <= highest)
 }
 
@@ -180,6 +132,5 @@ proof fn regrading_keeps_consistency(table: Table, regraded: Table, grading: [Si
   require table.is_grading(grading), table.is_consistent_with(grading)
   claim regraded.is_consistent_with(grading)
 
-  clashes_are_inconsistencies(table, grading, table.confining(grading))
   clashes_are_inconsistencies(regraded, grading, table.confining(grading))
 }

@@ -61,8 +61,6 @@ proof fn rising_grades_are_a_repair(
   require table.order.is_rising(grades), table.agrees(grades, grading)
   claim table.is_repair(grading, direction)
 
-  prove is_within(table.demanded_ranges(direction), grades)
-
   ranges = table.confining(grading)
   rising_grades_are_consistent(table, grading, ranges, grades)
 }
@@ -75,24 +73,7 @@ proof fn repair_meets_demands(table: Table, direction: Direction, rival: [Size?]
   claim table.order.is_rising(filled) and table.agrees(filled, rival)
   claim is_within(table.demanded_ranges(direction), filled)
 
-  clashes_are_inconsistencies(table, rival, table.confining(rival))
   filling_fits(table.order, table.confining(rival))
-}
-
-proof fn repair_leaves_no_clash(table: Table, direction: Direction, rival: [Size?]) {
-  require table.is_repair(rival, direction)
-  claim has_no_clash(table.order, table.demanded_ranges(direction))
-
-  repair_meets_demands(table, direction, rival)
-  filled = filled_in(table.order, table.confining(rival))
-  rising_grades_leave_no_clash(table.order, table.demanded_ranges(direction), filled)
-}
-
-proof fn conflict_is_a_clash(table: Table, direction: Direction, obstacle: Obstacle) {
-  require table.is_conflict(obstacle, direction)
-
-  spec cells = obstacle.violation
-  claim is_clash(table.order, table.demanded_ranges(direction), cells.better, cells.worse)
 }
 
 // Filling in a repair's blanks gives one of the answers that the solver considered.
