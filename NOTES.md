@@ -33,4 +33,4 @@ None.
 - A cell is in breach if its grade is outside a bound that binds it, or if those bounds leave it no grade. A floor at the mildest grade, or a ceiling at the most severe, is still reported with a breach if it's the strictest.
 - A breach's sentence names both bounds if they leave no grade, and otherwise the one that the grade breaks. If the grade has since been mended, it says that the cell is within its bounds.
 - A direction limits just the graded cells, and adds no bounds to the repaired table.
-- A demand is a graded cell's lock, a floor, a ceiling or the direction. If several pairs of demands conflict, the obstacle is one of them, so removing it may show another. Of a cell's demands it names the strictest, and of equally strict ones a lock comes first, then a bound, and then the direction.
+- A demand is a graded cell's lock, a floor, a ceiling or the direction. If several pairs of demands conflict, the obstacle is one of them, so removing it may show another. Unless it's two locks, it names the strictest of each cell's demands, and of equally strict ones a lock comes first, then a bound, and then the direction.

@@ -1,5 +1,5 @@
 # monotone
-A risk matrix or a rating grid should never get milder as its inputs get worse, but hand editing breaks that. This Stet package lists the places where a table does, computes the cheapest repair by minimum cuts without touching locked cells, and says which grades would fit each blank cell.
+A risk matrix or a rating grid should never get milder as its inputs get worse, but hand editing breaks that. This Stet package lists the places where a table does, computes the cheapest repair by minimum cuts without touching locked cells or breaking your floors and ceilings, and says which grades would fit each blank cell.
 
 ## Using it
 Add it to your project with `stet add DIR tables/monotone`, where DIR is this folder.
@@ -20,7 +20,7 @@ fn main() {
 
   for violation in table.violations() { Console.print(table.explain(violation)) }
 
-  // This fails with an Obstacle if two locked cells contradict each other.
+  // This fails with an Obstacle if no repair exists, as when two locked cells contradict each other.
   repair = table.repair()
   for change in repair.changes {
     Console.print("{table.describe(change.cell)} becomes {grades[change.to]}")
@@ -41,6 +41,39 @@ likely/minor (blank): low to medium
 
 demo/main.stet goes further, with a partly ordered axis and an obstacle. Build it with `stet build demo/main.stet -o tmp/demo`, and run `tmp/demo`.
 
+### Bounds
+Any cell can have a *floor*, which is the mildest grade allowed, and a *ceiling*, which is the most severe. A floor binds its own cell and every cell with a worse input, and a ceiling binds its own cell and every cell with a better input. A cell is in *breach* if its grade is outside a bound that binds it, or if those bounds leave it no grade at all.
+
+```stet
+import tables/monotone { Axis, Table }
+
+fn main() {
+  likelihood = Axis.ordered("likelihood", ["rare", "likely"])
+  impact = Axis.ordered("impact", ["minor", "major", "fatal"])
+  cells: List<Text> = ["low", "low", "medium", "low", "medium", "medium"]
+  var table = Table.new([likelihood, impact], ["low", "medium", "high"], cells)
+
+  // A fatal impact is at least high. The floor binds likely/fatal too, which is a worse input.
+  table.set_floor(table.cell_at(["rare", "fatal"]), table.grade_named("high"))
+  for breach in table.breaches() { Console.print(table.explain_breach(breach)) }
+
+  // Never lower a rating.
+  repair = table.repair(:raise_only)
+  Console.print("raising {repair.changes.size} cells costs {repair.cost}")
+
+  _ = table.repair(:lower_only) catch obstacle { Console.print("{obstacle}") }
+}
+```
+```text
+rare/fatal (medium) is below the floor high, set at rare/fatal
+likely/fatal (medium) is below the floor high, set at rare/fatal
+raising 2 cells costs 2
+two demands contradict each other: rare/fatal (medium) is held at or above high by its floor, and at or below medium by the repair's direction
+```
+
+A *demand* is a graded cell's lock, a floor, a ceiling or the repair's direction. A repair is refused if one demand holds a cell at or above some grade, and another holds that cell, or one with a worse input, below it. The `Obstacle` has the two cells as `violation.better` and `violation.worse`, which may be the same, and the `kind` and `grade` of their demands as `at_least` and `at_most`. If two locked cells contradict each other, it's such a pair.
+
+### Calls
 | Call | What it does |
 |-|-|
 | `Axis.ordered(name, levels)` | Makes an axis on which any two levels can be compared. |
@@ -48,40 +81,46 @@ demo/main.stet goes further, with a partly ordered axis and an obstacle. Build i
 | `Table.new(axes, grades, cells, cost)` | Makes a table with any number of axes, of which the last changes fastest. A step costs 1 unless you give a cost. |
 | `cell_at(levels)`, `grade_named(name)` | Find the numbers by which the other calls know cells and grades. A number that's out of range panics there, as with a list. |
 | `set_grade`, `set_cost`, `lock`, `unlock` | Edit one cell. Each cell has its own cost for a step up and for a step down, from 0 to 4,294,967,295. |
-| `levels_of`, `grade_name`, `describe`, `explain` | Turn a cell or a violation back into names. |
-| `is_consistent()` | Says whether the table has no violations. |
+| `set_floor`, `set_ceiling` | Set one cell's bound, or clear it with `none`. Read it from `cells[cell].floor` or `.ceiling`. A floor above the same cell's ceiling is refused, so to raise both, set the ceiling first. |
+| `levels_of`, `grade_name`, `describe`, `explain`, `explain_breach` | Turn a cell, a violation or a breach back into names. |
+| `is_consistent()` | Says whether the table has no violations and no breaches. |
 | `violations()` | Lists each pair of cells, neighbors or not, in which one is at least as good on every axis and yet has a more severe grade. |
-| `repair()` | Returns the repaired table, its changes and their cost, or fails with an `Obstacle`. Blanks stay blank. Of several cheapest repairs, it picks the fewest steps, and then the most severe grades. |
-| `blank_ranges()` | Gives each blank's lowest and highest grade, supposing that the other blanks stay blank, so ask again after you fill one. It fails with `Inconsistent` if the table has a violation, so repair it first. |
+| `breaches()` | Lists each cell that's in breach, in order, with the strictest floor and ceiling that bind it, if any, and a cell that sets each. |
+| `repair(direction)` | Returns the cheapest consistent table, its changes and their cost, or fails with an `Obstacle`. The direction is `:either_way` unless you give `:raise_only` or `:lower_only`. Blanks stay blank. Of several cheapest repairs, it picks the fewest steps, and then the most severe grades. |
+| `blank_ranges()` | Gives each blank's lowest and highest grade, supposing that the other blanks stay blank, so ask again after you fill one. It fails with `Inconsistent` if the table has a violation, or else with `InBreach` if it has a breach, so repair it first. |
 
-A call that's given a bad name or shape fails with an `InputError`.
+A call that's given a bad name, shape or bound fails with an `InputError`.
 
 ## What's proved
 These hold for every table, whenever the call comes back. meaning.stet and axis.stet define their terms.
-- `violations` lists every violation once, and nothing else. `is_consistent` is true just when there are none.
-- A repaired table has no violations, and its locked cells and blanks are as they were.
-- `repair` fails just when two locked cells contradict each other. It then gives two that do, and no repair exists.
+- `violations` lists every violation once, and nothing else.
+- `breaches` lists every cell in breach once, in order, and no other. Each has the strictest floor and ceiling that bind it, and cells that set them.
+- `is_consistent` is true just when there are no violations and no breaches.
+- A repaired table is consistent, and no grade in it has moved against the direction that you asked for. Its bounds, locked cells and blanks are as they were.
+- `repair` fails just when two demands conflict. It then gives two that do, and no repair exists. If two locked cells contradict each other, it gives such a pair.
 - The changes and the cost that it reports are the true ones.
-- A consistent table comes back untouched, even if changes are free.
-- In a consistent table every blank gets a range, with each grade that keeps it consistent and no other, while the other blanks stay blank.
-- `lock`, `unlock`, `set_grade` and `set_cost` change just what you asked for, in just that cell. `set_grade` refuses just when it would change a locked cell, and then changes nothing. No call but `unlock` takes a lock off, and none changes a locked cell's grade.
+- A consistent table comes back untouched, in any direction and even if changes are free.
+- In a consistent table every blank gets a range, with each grade that keeps it consistent and no other, while the other blanks stay blank. No range is empty, so a repair leaves each blank a grade that fits. In any other table `blank_ranges` fails, with a violation if there is one and otherwise with a breach.
+- `lock`, `unlock`, `set_grade`, `set_cost`, `set_floor` and `set_ceiling` change just what you asked for, in just that cell. `set_grade` refuses just when it would change a locked cell, and then changes nothing. No call but `unlock` takes a lock off, and none changes a locked cell's grade.
+- A new table has no bounds, and only `set_floor` and `set_ceiling` change one. They refuse just when the cell's floor would be above its ceiling, and then change nothing.
 - The axes, the new table, `cell_at` and `grade_named` stand for the levels, pairs, grades and cost that you gave.
 - `Axis.ordered`, `Table.new`, `cell_at` and `grade_named` accept all valid input, and refuse the rest. `Axis.partly_ordered` refuses bad names and every circle, and refuses good names only for a circle.
-- `levels_of` and `grade_name` give the names that lead back to the same cell and grade. `describe` and `explain` show those names, with the better cell first. So do the descriptions of an obstacle, an inconsistent table and a refused edit, each for its own cells.
+- `levels_of` and `grade_name` give the names that lead back to the same cell and grade. `describe` and `explain` show those names, with the better cell first. So do the descriptions of an obstacle, an inconsistent table and a refused edit, each for its own cells. An obstacle's also gives the kind and grade of each demand, unless both are locks. `explain_breach` names a current breach's cell, the bounds at fault and where they're set.
 
-The four edits and `cell_at` are also proved not to panic, given numbers that are in range. The proof that every circle is refused takes the claims of Stet's `graph` library as given.
+The six edits and `cell_at` are also proved not to panic, given numbers that are in range. The proof that every circle is refused takes the claims of Stet's `graph` library as given.
 
 ## What's checked on every call
-- No repair is cheaper, none that's as cheap takes fewer steps, and none that ties on both has a more severe grade in any cell. That's proved to follow if each cut is the largest minimum one. The flow solver in core/flow.stet isn't proved, so a proved check tests each of its cuts, and panics on a wrong one. The rules above on `repair` and `violations` rely on that check too, so a bug in the solver would stop the call, and couldn't break them.
+- Of the repairs that keep the locks, the bounds and the direction, none is cheaper, none that's as cheap takes fewer steps, and none that ties on both has a more severe grade in any cell. That's proved to follow if each cut is the largest minimum one. The flow solver in core/flow.stet isn't proved, so a proved check tests each of its cuts, and panics on a wrong one. The rules above on `repair` and `violations` rely on that check too, so a bug in the solver would stop the call, and couldn't break them.
 - A circle that's reported is really in your pairs. The library that finds it doesn't claim that, so a proved check tests it, and panics on a false one. The rule above on `Axis.partly_ordered` relies on that.
 
 ## What's only tested
 - That each call finishes, how long it takes, and that the other calls don't panic.
 - Which `InputError` a bad name or shape gets, and the names in it.
 - That the same pairs give equal axes, in any order and with any repeats.
+- Which of a cell's demands an obstacle names, that `InBreach` has the first breach, and the sentence for a breach that has since been mended.
 - The sentence that a failure prints around its names or its description.
 
-The tests compare random tables of up to 9 cells with a model that tries every repair, and those of up to 100 with a textbook minimum cut, grade for grade and at costs up to the largest. They run random edits and repairs beside a plain list, and test/large.stet runs tables of 250,000 cells. test/speed.stet limits the time that `repair` and `violations` take on large tables of many shapes.
+The tests compare random tables of up to 9 cells with a model that tries every repair, and those of up to 100 with a textbook minimum cut, grade for grade and at costs up to the largest. Tables with bounds get both comparisons in each direction, up to 60 cells. They run random edits and repairs beside a plain list, and test/large.stet runs tables of 250,000 cells. test/speed.stet limits the time that `repair` and `violations` take on large tables of many shapes, and test/bounds.stet does so for a 300 × 300 table with bounds on every cell.
 
 ## Speed
 A repair takes one cut for each doubling of the number of grades. bench/main.stet measures times like these, and a million cells need about half a gigabyte.
@@ -90,6 +129,8 @@ A repair takes one cut for each doubling of the number of grades. bench/main.ste
 |-|-|-|-|
 | 300 × 300 | 0.1 s | 0.2 s | 2 s |
 | 1,000 × 1,000 | under 3 s | under 10 s | about a minute |
+
+A repair with bounds takes about as long as one without, or less. Bounding every cell of a 300 × 300 table and listing its breaches takes under 0.1 s.
 
 A long, narrow table takes up to a few times as long as a square one. A partly ordered axis of tens of thousands of levels can be much slower, if it's made of long strands with pairs across them: 90,000 such levels, graded upside down, can take over 10 s. If it's really a grid, give it as two axes.
 

@@ -1,5 +1,5 @@
 // Finds the places in a graded table where a better input gets a worse outcome, and computes the
-// cheapest repair.
+// cheapest repair that keeps its locks and bounds.
 //
 // Cells and grades are numbered from 0. Grade 0 is the mildest, and cells are numbered row by row,
 // so the last axis changes fastest. `cell_at` and `grade_named` find those numbers by name, and
