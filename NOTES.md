@@ -1,7 +1,7 @@
 # Notes
 
 ## Open questions about the spec
-None.
+- Should a fill give a locked blank a grade? The ticket on filling doesn't mention locks, and rule 4 says that locked cells never change. So a fill leaves it blank, and such a draft isn't complete. To have it filled, unlock it first.
 
 ## Rules that must always hold
 1. Every pair of cells in which the better input has the worse grade is listed, and no other pair is.
@@ -15,20 +15,24 @@ None.
 9. Valid axes, tables, names and bounds are always accepted.
 10. The names that I'm shown are those of the cells in question.
 11. Every cell in breach is listed, and no other.
+12. A filled table is consistent.
+13. Each grade that's filled in is the nearest one that fits to the grade that I asked for, going by the ranges of the table as I gave it.
+14. A fill lists every cell that it filled, and no other.
+15. A fill gives a grade to every blank that isn't locked, and changes nothing else.
 
 ## Other rules
 - Each cell has a cost for a step up and one for a step down, both 1 unless the caller says otherwise.
 - Of several cheapest repairs, the one with the fewest steps is taken, and among those the one with the most severe grades, since understating a risk is usually the worse mistake.
-- A repair leaves blanks blank, and the caller picks from their ranges.
-- An inconsistent table has no ranges. Asking for them fails with a violation if there is one, and otherwise with the first breach.
+- A repair leaves blanks blank, and the caller picks from their ranges or fills them in one go.
+- An inconsistent table has no ranges. Asking for them fails with a violation if there is one, and otherwise with the first breach. A fill fails in the same way, even if there's nothing to fill.
 - Each range supposes that the other blanks stay blank. In the row low, blank, blank, high, both blanks get low to high, but picking high and then low makes a violation.
 - A description shows names as they were given, with "/" between levels and no quoting. So the cells ("x/y", "z") and ("x", "y/z") read alike, and a grade named "blank" reads like a blank cell. `levels_of` and `grade_name` always tell them apart.
 - `violations` has no limit, so a large, badly scrambled table can use up the machine's memory.
 - Names are compared exactly, so case and spaces matter. An axis's levels have to differ, and so do a table's grades. An axis needs a level, and a table needs a grade. A grade's name can't be empty.
 - Pairs that go in a circle are refused, with the circle's levels. Pairing a level with itself, repeating a pair or listing the pairs in another order is accepted and changes nothing. A pair that already follows from the others changes no violation, repair or range, but `==` tells the two axes apart.
 - A table with no axes has one cell.
-- `set_grade` refuses to change a locked cell until it's unlocked. A blank can be locked too, which keeps it blank. It still gets a range, and its lock is never an obstacle, though its bounds can be.
-- Violations are sorted by their better cell and then their worse one, and locks don't hide them. Changes, breaches and blank ranges are in the order of their cells.
+- `set_grade` refuses to change a locked cell until it's unlocked. A blank can be locked too, which keeps it blank, even in a fill. It still gets a range, and its lock is never an obstacle, though its bounds can be.
+- Violations are sorted by their better cell and then their worse one, and locks don't hide them. Changes, breaches, blank ranges and filled cells are in the order of their cells.
 - Any cell can have a floor and a ceiling, even a blank or locked one. A floor binds its own cell and every worse input, and a ceiling binds its own cell and every better input. Only a floor above the same cell's ceiling is refused. A grade that breaks a bound is accepted.
 - A cell is in breach if its grade is outside a bound that binds it, or if those bounds leave it no grade. A floor at the mildest grade, or a ceiling at the most severe, is still reported with a breach if it's the strictest.
 - A breach's sentence names both bounds if they leave no grade, and otherwise the one that the grade breaks. If the grade has since been mended, it says that the cell is within its bounds.
