@@ -7,7 +7,7 @@
 
 pub module
 
-part bounds, meaning, obstacle, proofs/bounds, proofs/monotone, proofs/repair, repair
+part bounds, fill, meaning, obstacle, proofs/bounds, proofs/monotone, proofs/repair, repair
 
 import ./axis as axis_module
 import ./core/cheapest { Goal, cell_cost, is_preferred, is_within, total_cost }

@@ -13,8 +13,13 @@ pub fn grid(picture: Str, cost: StepCost = StepCost {}) -> Table {
   drawn(axes, picture, cost)
 }
 
-// Three cells on one axis, whose levels are a, b and c.
-pub fn row(picture: Str) -> Table { drawn([Axis.ordered("level", ["a", "b", "c"])], picture) }
+// One axis, whose levels are a, b, c and so on.
+pub fn row(picture: Str) -> Table {
+  drawn(
+    [Axis.ordered("level", List.filled_by(picture.size, at => "{Char(u8('a' + at))}"))],
+    picture,
+  )
+}
 
 pub fn drawn(axes: [Axis], picture: Str, cost: StepCost = StepCost {}) -> Table {
   letters = picture.replace("/", "").char_list()
