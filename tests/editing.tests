@@ -1,4 +1,4 @@
-// Runs a user's edits and repairs on a table, and on a plain list of what they asked for.
+// Runs a user's edits, repairs and fills on a table, and on a plain list of what they asked for.
 import monotone { Cell, StepCost }
 import ./examples { grid }
 
@@ -13,6 +13,7 @@ type Step =
   | lock(At)
   | unlock(At)
   | repair
+  | fill(Grade)
 
 test "a table holds just the grades, locks, costs and bounds that it was given" (
   steps: List<Step>,
@@ -80,6 +81,15 @@ test "a table holds just the grades, locks, costs and bounds that it was given" 
         }
 
         table = repair.table
+      }
+      :fill(wanted) => if table.is_consistent() {
+        draft = table.fill_blanks(wanted)
+        for one in draft.filled {
+          expect asked[one.cell].grade is none and not asked[one.cell].is_locked
+          asked[one.cell].grade = one.grade
+        }
+
+        table = draft.table
       }
     }
 

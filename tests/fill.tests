@@ -1,5 +1,6 @@
-import monotone { Bound, Breach, FilledCell, InBreach, Inconsistent, StepCost, Violation }
+import monotone { Bound, Breach, Cell, FilledCell, InBreach, Inconsistent, StepCost, Violation }
 import ./examples { grid, hazards, high, low, medium, risk_matrix, row }
+import ./model { Model, random_bounded_model, random_model }
 
 test "blanks get the wanted grade if it fits, and my own table keeps them" {
   table = row("l..h")
@@ -85,4 +86,54 @@ test "a locked blank stays blank and isn't listed, though its bounds bind the ot
 test "costs play no part in a fill, and are kept along with the locks" {
   cost = StepCost { up: each(0, u32.max_value()), down: each(0, u32.max_value()) }
   expect grid("L../.M.", cost).fill_blanks(high).table == grid("Lmh/mMh", cost)
+}
+
+fn any_model(seed: u64, has_bounds: Bool) -> Model {
+  if has_bounds {
+    random_bounded_model(seed, max_cells: 12, max_grades: 5)
+  } else {
+    random_model(seed, max_cells: 12, max_grades: 5)
+  }
+}
+
+test "a fill is consistent, and has the model's grade in each cell" (seed: u64) {
+  var model = any_model(seed, has_bounds: each(false, true))
+
+  // Few random tables are consistent until they're repaired.
+  model.table = (model.table.repair() catch _ { return }).table
+  for wanted in 0..model.table.grades.size {
+    (draft, expected) = (model.table.fill_blanks(wanted), model.filled_grades(wanted))
+    expect model.is_consistent(draft.table.cells.map(cell => cell.grade))
+    expect draft.table.axes == model.table.axes and draft.table.grades == model.table.grades
+
+    var filled = List<FilledCell>()
+    for at, cell in model.table.cells {
+      expect draft.table.cells[at] == Cell { ..cell, grade: expected[at] }
+      if cell.grade is none and expected[at] is some(grade) {
+        filled.push(FilledCell { cell: at, grade })
+      }
+    }
+
+    expect draft.filled == filled
+  }
+}
+
+test "a fill fails just as asking for the ranges does" (seed: u64) {
+  table = any_model(seed, has_bounds: each(false, true)).table
+  for wanted in 0..table.grades.size {
+    _ = table.blank_ranges() catch failure {
+      match failure {
+        Inconsistent(problem) => {
+          expect table.fill_blanks(wanted) fails Inconsistent(same) and same == problem
+        }
+        InBreach(problem) => {
+          expect table.fill_blanks(wanted) fails InBreach(same) and same == problem
+        }
+      }
+
+      continue
+    }
+
+    expect table.fill_blanks(wanted).table.is_consistent()
+  }
 }

@@ -159,6 +159,25 @@ pub fn Model.is_consistent(self, grades: [Size?]) -> Bool {
   @violations(grades).is_empty() and @breaches(grades).is_empty()
 }
 
+// Gives each unlocked blank the nearest grade that would keep the table consistent, if the other
+// blanks stayed blank. The table has to be consistent.
+pub fn Model.filled_grades(self, wanted: Size) -> List<Size?> {
+  var filled = @grades()
+  for at, cell in @table.cells {
+    if cell.grade is none and not cell.is_locked {
+      fitting = List.filled_by(@table.grades.size, grade => Size(grade)).filter(grade => {
+        var trial = @grades()
+        trial[at] = grade
+        @is_consistent(trial)
+      })
+
+      filled[at] = fitting.min_by(grade => (grade - wanted).abs()) else panic("no grade fits")
+    }
+  }
+
+  filled
+}
+
 pub fn Model.locked_grades(self) -> List<Size?> {
   @table.cells.map(cell => if cell.is_locked { cell.grade } else { none })
 }
