@@ -11,10 +11,51 @@ pub data FilledCell { cell: Size, grade: Size }
 pub fn Table.fill_blanks(self, wanted: Size) -> Draft fails Inconsistent | InBreach {
   require wanted < @grades.size
 
+  // It fails just when the table is inconsistent, and says why.
+  claim succeeds == @is_consistent_with(@grading())
+  claim if fails Inconsistent(problem) {
+    @violates(@grading(), problem.violation.better, problem.violation.worse)
+      and problem.description == @explanation_of(problem.violation)
+  }
+
+  claim if fails InBreach(problem) {
+    @is_sound(@grading())
+      and @is_in_breach(@grading(), problem.breach.cell)
+      and @has_strictest_bounds(problem.breach)
+      and @is_explanation_of(problem.breach, problem.description)
+  }
+
+  // Each unlocked blank gets the nearest grade that fits, and nothing else changes.
+  claim if succeeds {
+    result.table.is_regrading_of(self) and @is_filling(result.table.grading(), wanted)
+  }
+
+  claim if succeeds { result.table.is_consistent_with(result.table.grading()) }
+  claim if succeeds { result.table.keeps_locks_of(self) }
+  claim if succeeds { @are_filled_in(result.table.grading(), result.filled) }
+  claim if succeeds and every cell in @cells { not is_unlocked_blank(cell) } {
+    identical(result.table, self) and result.filled == []
+  }
+
   // Neither end of a range falls as the input gets worse, so the nearest grade doesn't either.
   // That's why one list of ranges is enough.
+  blanks = @blank_ranges()
   var cells = copy @cells, filled = List<FilledCell>()
-  for blank in @blank_ranges() {
+  for done, blank in blanks {
+    invariant cells.size == @cells.size
+    invariant every at, was in @cells { cells[at] == Cell { ..was, grade: cells[at].grade } }
+    invariant every at, was in @cells {
+      if not was.is_locked and blanks[..done].map(one => Int(one.cell)).has(at) {
+        cells[at].grade is some(grade) and @is_nearest_fit(at, grade, wanted)
+      } else {
+        cells[at].grade == was.grade
+      }
+    }
+
+    invariant filled.map(one => Int(one.cell))
+      == blanks[..done].map(one => Int(one.cell)).filter(at => not @cells[at].is_locked)
+    invariant every one in filled { one.cell < cells.size and cells[one.cell].grade == one.grade }
+
     if not @cells[blank.cell].is_locked {
       grade = wanted.clamp(blank.lowest, blank.highest)
       cells[blank.cell].grade = grade
@@ -22,5 +63,13 @@ pub fn Table.fill_blanks(self, wanted: Size) -> Draft fails Inconsistent | InBre
     }
   }
 
-  Draft { table: Table { ..self, cells }, filled }
+  table = Table { ..self, cells }
+  proof filling_is_consistent(self, table.grading(), wanted)
+  proof regrading_keeps_consistency(self, table, table.grading())
+  prove filled.map(one => Int(one.cell))
+    == range_list(0, @cells.size)
+      .filter(at => @cells[at].grade is none)
+      .filter(at => not @cells[at].is_locked)
+  proof changed_cells_are_unlocked_blanks(self, table.grading(), wanted, @cells.size)
+  Draft { table, filled }
 }

@@ -240,6 +240,44 @@ pub spec fn Table.is_exact(self, blank: BlankRange) -> Bool {
     }
 }
 
+// Whether the table would be consistent if this cell had this grade, and the others kept theirs.
+pub spec fn Table.fits(self, cell: Int, grade: Size) -> Bool {
+  0 <= cell < @cells.size
+    and grade < @grades.size
+    and @is_consistent_with(@grading().with_item_at(cell, grade))
+}
+
+// Whether a grade fits a cell, and every other that does is further from the wanted one.
+pub spec fn Table.is_nearest_fit(self, cell: Int, grade: Size, wanted: Size) -> Bool {
+  @fits(cell, grade) and every other in 0..@grades.size {
+    if other != grade and @fits(cell, other) { distance(grade, wanted) < distance(other, wanted) }
+  }
+}
+
+pub spec fn distance(a: Int, b: Int) -> Int { max(a - b, b - a) }
+
+pub spec fn is_unlocked_blank(cell: Cell) -> Bool { cell.grade is none and not cell.is_locked }
+
+// Whether a grading gives each unlocked blank the nearest grade that fits, and leaves the other
+// cells as they are.
+pub spec fn Table.is_filling(self, grading: [Size?], wanted: Size) -> Bool {
+  grading.size == @cells.size and every at, cell in @cells {
+    if is_unlocked_blank(cell) {
+      grading[at] is some(grade) and @is_nearest_fit(at, grade, wanted)
+    } else {
+      grading[at] == cell.grade
+    }
+  }
+}
+
+// Whether the list has just the cells that differ in a grading, in order, with their grades there.
+pub spec fn Table.are_filled_in(self, grading: [Size?], filled: [FilledCell]) -> Bool {
+  grading.size == @cells.size
+    and filled.map(one => Int(one.cell))
+      == range_list(0, @cells.size).filter(at => grading[at] != @cells[at].grade)
+    and every one in filled { one.cell < grading.size and grading[one.cell] == one.grade }
+}
+
 // The grading with just the locked cells filled in.
 pub spec fn Table.locked_grading(self) -> [Size?] {
   @cells.map(cell => if cell.is_locked { cell.grade } else { none })

@@ -7,7 +7,15 @@
 
 pub module
 
-part bounds, fill, meaning, obstacle, proofs/bounds, proofs/monotone, proofs/repair, repair
+part bounds
+part fill
+part meaning
+part obstacle
+part proofs/bounds
+part proofs/fill
+part proofs/monotone
+part proofs/repair
+part repair
 
 import ./axis as axis_module
 import ./core/cheapest { Goal, cell_cost, is_preferred, is_within, total_cost }
