@@ -18,7 +18,6 @@ proof fn fitting_is_lying_between(table: Table, cell: Int, grade: Size) {
   claim table.fits(cell, grade) == is_between(table.order, ranges, cell, grade)
 
   filled = table.grading().with_item_at(cell, grade)
-  clashes_are_inconsistencies(table, table.grading(), ranges)
   clashes_are_inconsistencies(table, filled, table.confining(filled))
 }
 
@@ -37,13 +36,14 @@ proof fn nearest_fits_rise(table: Table, grading: [Size?], wanted: Size, better:
         and (not table.order.leads(worse, other) or table.order.leads(better, other))
     } by {
       if table.order.leads(other, better) { leads_on(table.order, other, better, worse) }
-      if table.order.leads(worse, other) { leads_on(table.order, better, worse, other) }
     }
 
     fitting_is_lying_between(table, better, first)
     fitting_is_lying_between(table, worse, second)
     fitting_is_lying_between(table, better, middle)
     fitting_is_lying_between(table, worse, middle)
+
+    // It's nearer than one of the two grades, so that one wasn't the nearest fit.
     prove table.fits(better, middle) and table.fits(worse, middle)
   }
 }
@@ -52,10 +52,7 @@ proof fn filling_is_consistent(table: Table, grading: [Size?], wanted: Size) {
   require table.is_consistent_with(table.grading()), table.is_filling(grading, wanted)
   claim table.is_grading(grading) and table.is_consistent_with(grading)
 
-  prove table.is_grading(grading)
-
   ranges = table.confining(grading)
-  clashes_are_inconsistencies(table, table.grading(), table.confining(table.grading()))
   prove every better in 0..ranges.size {
     every worse in 0..ranges.size { not is_clash(table.order, ranges, better, worse) }
   } by {
@@ -74,6 +71,7 @@ proof fn filling_is_consistent(table: Table, grading: [Size?], wanted: Size) {
     }
   }
 
+  // No two cells clash, so the grading is consistent.
   clashes_are_inconsistencies(table, grading, ranges)
 }
 
