@@ -1,5 +1,5 @@
 # monotone
-A risk matrix or a rating grid should never get milder as its inputs get worse, but hand editing breaks that. This Stet package lists the places where a table does, computes the cheapest repair by minimum cuts without touching locked cells or breaking your floors and ceilings, and says which grades would fit each blank cell.
+A risk matrix or a rating grid should never get milder as its inputs get worse, but hand editing breaks that. This Stet package lists the places where a table does, computes the cheapest repair by minimum cuts without touching locked cells or breaking your floors and ceilings, says which grades would fit each blank cell, and fills the blanks in one go.
 
 ## Using it
 Add it to your project with `stet add DIR tables/monotone`, where DIR is this folder.
@@ -73,6 +73,39 @@ two demands contradict each other: rare/fatal (medium) is held at or above high 
 
 A *demand* is a graded cell's lock, a floor, a ceiling or the repair's direction. A repair is refused if one demand holds a cell at or above some grade, and another holds that cell, or one with a worse input, below it. The `Obstacle` has the two cells as `violation.better` and `violation.worse`, which may be the same, and the `kind` and `grade` of their demands as `at_least` and `at_most`. If two locked cells contradict each other, it's such a pair.
 
+### Filling the blanks
+`fill_blanks` turns a few agreed cells and a policy into a draft. Each blank gets the grade that you ask for if that's in its range, and otherwise the nearer end of its range. So the mildest grade gives the most lenient draft, and the most severe gives the most cautious.
+
+```stet
+import tables/monotone { Axis, Table }
+
+fn main() {
+  likelihood = Axis.ordered("likelihood", ["rare", "likely"])
+  impact = Axis.ordered("impact", ["minor", "major", "fatal"])
+  cells: List<Text> = ["", "medium", "", "", "", ""]
+  var table = Table.new([likelihood, impact], ["low", "medium", "high"], cells)
+  table.set_floor(table.cell_at(["likely", "fatal"]), table.grade_named("high"))
+
+  // This fails if the table is inconsistent, so repair such a table first.
+  draft = table.fill_blanks(table.grade_named("low"))
+  for filled in draft.filled {
+    Console.print("{table.describe(filled.cell)} becomes {table.grades[filled.grade]}")
+  }
+
+  Console.print("consistent: {draft.table.is_consistent()}")
+}
+```
+```text
+rare/minor (blank) becomes low
+rare/fatal (blank) becomes medium
+likely/minor (blank) becomes low
+likely/major (blank) becomes medium
+likely/fatal (blank) becomes high
+consistent: true
+```
+
+A locked cell never changes, so a locked blank stays blank and isn't listed. To have it filled, unlock it first.
+
 ### Calls
 | Call | What it does |
 |-|-|
@@ -87,7 +120,8 @@ A *demand* is a graded cell's lock, a floor, a ceiling or the repair's direction
 | `violations()` | Lists each pair of cells, neighbors or not, in which one is at least as good on every axis and yet has a more severe grade. |
 | `breaches()` | Lists each cell that's in breach, in order, with the strictest floor and ceiling that bind it, if any, and a cell that sets each. |
 | `repair(direction)` | Returns the cheapest consistent table, its changes and their cost, or fails with an `Obstacle`. The direction is `:either_way` unless you give `:raise_only` or `:lower_only`. Blanks stay blank. Of several cheapest repairs, it picks the fewest steps, and then the most severe grades. |
-| `blank_ranges()` | Gives each blank's lowest and highest grade, supposing that the other blanks stay blank, so ask again after you fill one. It fails with `Inconsistent` if the table has a violation, or else with `InBreach` if it has a breach, so repair it first. |
+| `blank_ranges()` | Gives each blank's lowest and highest grade, supposing that the other blanks stay blank, so ask again after you fill one, or use `fill_blanks`. It fails with `Inconsistent` if the table has a violation, or else with `InBreach` if it has a breach, so repair it first. |
+| `fill_blanks(wanted)` | Returns a `Draft`: a new `table` in which each unlocked blank has the grade in its range that's nearest to `wanted`, and the cells that it `filled`, in order, each with its `grade`. It fails as `blank_ranges` does. |
 
 A call that's given a bad name, shape or bound fails with an `InputError`.
 
@@ -101,6 +135,8 @@ These hold for every table, whenever the call comes back. meaning.stet and axis.
 - The changes and the cost that it reports are the true ones.
 - A consistent table comes back untouched, in any direction and even if changes are free.
 - In a consistent table every blank gets a range, with each grade that keeps it consistent and no other, while the other blanks stay blank. No range is empty, so a repair leaves each blank a grade that fits. In any other table `blank_ranges` fails, with a violation if there is one and otherwise with a breach.
+- A filled table is consistent. Each unlocked blank has the nearest grade to the wanted one, of those that fit it in the table that you gave, and nothing else differs. The list has every cell that was filled once, in order, with its grade, and no other cell. If there's nothing to fill, the table comes back untouched.
+- `fill_blanks` fails just when the table is inconsistent, with a violation if there is one and otherwise with a breach.
 - `lock`, `unlock`, `set_grade`, `set_cost`, `set_floor` and `set_ceiling` change just what you asked for, in just that cell. `set_grade` refuses just when it would change a locked cell, and then changes nothing. No call but `unlock` takes a lock off, and none changes a locked cell's grade.
 - A new table has no bounds, and only `set_floor` and `set_ceiling` change one. They refuse just when the cell's floor would be above its ceiling, and then change nothing.
 - The axes, the new table, `cell_at` and `grade_named` stand for the levels, pairs, grades and cost that you gave.
@@ -118,9 +154,10 @@ The six edits and `cell_at` are also proved not to panic, given numbers that are
 - Which `InputError` a bad name or shape gets, and the names in it.
 - That the same pairs give equal axes, in any order and with any repeats.
 - Which of a cell's demands an obstacle names, that `InBreach` has the first breach, and the sentence for a breach that has since been mended.
+- That `fill_blanks` fails with the same violation or breach as `blank_ranges`.
 - The sentence that a failure prints around its names or its description.
 
-The tests compare random tables of up to 9 cells with a model that tries every repair, and those of up to 100 with a textbook minimum cut, grade for grade and at costs up to the largest. Tables with bounds get both comparisons in each direction, up to 60 cells. They run random edits and repairs beside a plain list, and test/large.stet runs tables of 250,000 cells. test/speed.stet limits the time that `repair` and `violations` take on large tables of many shapes, and test/bounds.stet does so for a 300 × 300 table with bounds on every cell.
+The tests compare random tables of up to 9 cells with a model that tries every repair, and those of up to 100 with a textbook minimum cut, grade for grade and at costs up to the largest. Tables with bounds get both comparisons in each direction, up to 60 cells. Fills are compared with a model that tries every grade in each blank, up to 12 cells. The tests run random edits, repairs and fills beside a plain list, and test/large.stet runs tables of 250,000 cells. test/speed.stet limits the time that `repair` and `violations` take on large tables of many shapes, and test/bounds.stet does so for a 300 × 300 table with bounds on every cell. test/fill.stet gives the filling of a nearly blank one a second.
 
 ## Speed
 A repair takes one cut for each doubling of the number of grades. bench/main.stet measures times like these, and a million cells need about half a gigabyte.
@@ -131,6 +168,8 @@ A repair takes one cut for each doubling of the number of grades. bench/main.ste
 | 1,000 × 1,000 | under 3 s | under 10 s | about a minute |
 
 A repair with bounds takes about as long as one without, or less. Bounding every cell of a 300 × 300 table and listing its breaches takes under 0.1 s.
+
+Filling a nearly blank 300 × 300 table takes about 0.02 s, and a 1,000 × 1,000 one about 0.2 s. The time grows with a partly ordered axis's pairs, to 0.7 s at 300 × 300 if both axes list every possible pair.
 
 A long, narrow table takes up to a few times as long as a square one. A partly ordered axis of tens of thousands of levels can be much slower, if it's made of long strands with pairs across them: 90,000 such levels, graded upside down, can take over 10 s. If it's really a grid, give it as two axes.
 
