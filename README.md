@@ -126,22 +126,24 @@ A locked cell never changes, so a locked blank stays blank and isn't listed. To 
 A call that's given a bad name, shape or bound fails with an `InputError`.
 
 ## What's proved
-These hold for every table, whenever the call comes back. meaning.stet and axis.stet define their terms.
+These hold for every table. They don't promise that a call is quick, or that it finishes without a panic. meaning.stet and axis.stet define their terms.
 - `violations` lists every violation once, and nothing else.
 - `breaches` lists every cell in breach once, in order, and no other. Each has the strictest floor and ceiling that bind it, and cells that set them.
 - `is_consistent` is true just when there are no violations and no breaches.
 - A repaired table is consistent, and no grade in it has moved against the direction that you asked for. Its bounds, locked cells and blanks are as they were.
 - `repair` fails just when two demands conflict. It then gives two that do, and no repair exists. If two locked cells contradict each other, it gives such a pair.
-- The changes and the cost that it reports are the true ones.
-- A consistent table comes back untouched, in any direction and even if changes are free.
+- A repair lists just the cells that it changed, and reports their true cost. For the rule that no repair is cheaper, see the next section.
+- Repairing a consistent table leaves it untouched, in any direction and even if changes are free.
 - In a consistent table every blank gets a range, with each grade that keeps it consistent and no other, while the other blanks stay blank. No range is empty, so a repair leaves each blank a grade that fits. In any other table `blank_ranges` fails, with a violation if there is one and otherwise with a breach.
-- A filled table is consistent. Each unlocked blank has the nearest grade to the wanted one, of those that fit it in the table that you gave, and nothing else differs. The list has every cell that was filled once, in order, with its grade, and no other cell. If there's nothing to fill, the table comes back untouched.
+- A filled table is consistent. Each unlocked blank has the nearest grade to the wanted one, of those that fit it in the table that you gave, and nothing else differs. The list has every cell that was filled once, in order, with its grade, and no other cell. A consistent table with nothing to fill comes back untouched.
 - `fill_blanks` fails just when the table is inconsistent, with a violation if there is one and otherwise with a breach.
 - `lock`, `unlock`, `set_grade`, `set_cost`, `set_floor` and `set_ceiling` change just what you asked for, in just that cell. `set_grade` refuses just when it would change a locked cell, and then changes nothing. No call but `unlock` takes a lock off, and none changes a locked cell's grade.
 - A new table has no bounds, and only `set_floor` and `set_ceiling` change one. They refuse just when the cell's floor would be above its ceiling, and then change nothing.
-- The axes, the new table, `cell_at` and `grade_named` stand for the levels, pairs, grades and cost that you gave.
+- An axis has just the levels and the order that you gave, and a new table has just your axes, grades, cells and cost. `cell_at` and `grade_named` find the cell and the grade that you named.
 - `Axis.ordered`, `Table.new`, `cell_at` and `grade_named` accept all valid input, and refuse the rest. `Axis.partly_ordered` refuses bad names and every circle, and refuses good names only for a circle.
-- `levels_of` and `grade_name` give the names that lead back to the same cell and grade. `describe` and `explain` show those names, with the better cell first. So do the descriptions of an obstacle, an inconsistent table and a refused edit, each for its own cells. An obstacle's also gives the kind and grade of each demand, unless both are locks. `explain_breach` names a current breach's cell, the bounds at fault and where they're set.
+- `levels_of` and `grade_name` give a cell's own levels and grade. `describe` and `explain` show those names, with the better cell first.
+- The description of an obstacle, an inconsistent table or a refused edit names the right cells. An obstacle's also gives the kind and grade of each demand, unless both are locks.
+- `explain_breach` names the cell, the bounds at fault and where they're set, if the table hasn't changed since you got the breach. After you change a bound, call `breaches` again, since the sentence for an old breach can be wrong.
 
 The six edits and `cell_at` are also proved not to panic, given numbers that are in range. The proof that every circle is refused takes the claims of Stet's `graph` library as given.
 
@@ -153,7 +155,7 @@ The six edits and `cell_at` are also proved not to panic, given numbers that are
 - That each call finishes, how long it takes, and that the other calls don't panic.
 - Which `InputError` a bad name or shape gets, and the names in it.
 - That the same pairs give equal axes, in any order and with any repeats.
-- Which of a cell's demands an obstacle names, that `InBreach` has the first breach, and the sentence for a breach that has since been mended.
+- Which of a cell's demands an obstacle names, that `InBreach` has the first breach, and the sentence for a breach whose grade has since been mended.
 - That `fill_blanks` fails with the same violation or breach as `blank_ranges`.
 - The sentence that a failure prints around its names or its description.
 
