@@ -74,6 +74,43 @@ test "a bound that rules nothing out comes with a breach, but isn't blamed" {
   expect sentences(table) == ["b (low) is below the floor medium, set at a"]
 }
 
+test "a kept breach is out of date once its floor is cleared or changed" {
+  var table = row("lh")
+  table.set_floor(0, medium)
+  kept = table.breaches()[0]
+  table.set_floor(0, none)
+  expect table.explain_breach(kept) == "the breach at a (low) is out of date"
+
+  table.set_floor(0, high)
+  table.set_grade(0, medium)
+  expect table.explain_breach(kept) == "the breach at a (medium) is out of date"
+  expect sentences(table) == ["a (medium) is below the floor high, set at a"]
+}
+
+test "a kept breach outlasts a stricter floor, until its own is met" {
+  var table = row("ll")
+  table.set_floor(1, medium)
+  kept = table.breaches()[0]
+  table.set_floor(0, high)
+  expect table.explain_breach(kept) == "b (low) is below the floor medium, set at b"
+
+  table.set_grade(1, medium)
+  expect table.explain_breach(kept) == "the breach at b (medium) is out of date"
+}
+
+test "a kept breach holds again once its ceiling is set again" {
+  var table = row("hh")
+  table.set_ceiling(1, medium)
+  kept = table.breaches()[0]
+  expect table.explain_breach(kept) == "a (high) is above the ceiling medium, set at b"
+
+  table.set_ceiling(1, none)
+  expect table.explain_breach(kept) == "the breach at a (high) is out of date"
+
+  table.set_ceiling(1, medium)
+  expect table.explain_breach(kept) == "a (high) is above the ceiling medium, set at b"
+}
+
 test "a breach that has since been mended blames no bound" {
   var table = row("lhh")
   table.set_floor(0, medium)
