@@ -102,6 +102,18 @@ pub fn Table.explain_breach(self, breach: Breach) -> Text {
     @is_explanation_of(breach, result)
   }
 
+  spec out_of_date = "the breach at " + @description_of(breach.cell) + " is out of date"
+  claim if @still_holds(breach) {
+    @is_explanation_of(breach, result)
+  } else {
+    result == out_of_date
+  }
+
+  // However old a breach is, it never blames a cell that's within its bounds.
+  claim if @are_binding(breach) and not @is_in_breach(@grading(), breach.cell) {
+    result == out_of_date
+  }
+
   proof if @has_strictest_bounds(breach) { fault_is_a_breach(self, breach) }
   cell = @describe(breach.cell)
   fault = breach.fault(@cells[breach.cell].grade) else return "{cell} is within its bounds"

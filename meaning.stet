@@ -76,7 +76,7 @@ pub spec fn Table.explanation_of(self, violation: Violation) -> [u8] {
 
 // Whether a text names a breach's cell, the bounds at fault and where they're set.
 pub spec fn Table.is_explanation_of(self, breach: Breach, text: [u8]) -> Bool {
-  require @has_strictest_bounds(breach)
+  require breach.cell < @cells.size, @are_set(breach)
 
   (cell, grade) = (@description_of(breach.cell), @cells[breach.cell].grade)
   if breach.floor is some(floor)
@@ -214,6 +214,37 @@ pub spec fn Table.has_strictest_bounds(self, breach: Breach) -> Bool {
       if is_no_worse(@axes, breach.cell, at) and setter.ceiling is some(other) {
         breach.ceiling is some(ceiling) and ceiling.grade <= other
       }
+    }
+}
+
+// Whether each bound that a breach records is set, at that cell and that grade.
+pub spec fn Table.are_set(self, breach: Breach) -> Bool {
+  (breach.floor is not some(floor) or @cells.get(floor.set_at)?.floor == floor.grade)
+    and (breach.ceiling is not some(ceiling)
+      or @cells.get(ceiling.set_at)?.ceiling == ceiling.grade)
+}
+
+// Whether each bound that a breach records is at a cell from which it would bind the breach's own.
+// That depends only on the axes, so no edit changes it.
+pub spec fn Table.are_binding(self, breach: Breach) -> Bool {
+  (breach.floor is not some(floor) or is_no_worse(@axes, floor.set_at, breach.cell))
+    and (breach.ceiling is not some(ceiling) or is_no_worse(@axes, breach.cell, ceiling.set_at))
+}
+
+// Whether a grade is outside a bound that a breach records.
+pub spec fn rules_out(breach: Breach, grade: Int) -> Bool {
+  (breach.floor is some(floor) and grade < floor.grade)
+    or (breach.ceiling is some(ceiling) and grade > ceiling.grade)
+}
+
+// Whether a breach's bounds are set, and rule out its cell's grade, or every grade if it's blank.
+pub spec fn Table.still_holds(self, breach: Breach) -> Bool {
+  breach.cell < @cells.size
+    and @are_set(breach)
+    and if @cells[breach.cell].grade is some(grade) {
+      rules_out(breach, grade)
+    } else {
+      every grade in 0..@grades.size { rules_out(breach, grade) }
     }
 }
 

@@ -1,4 +1,5 @@
 import monotone { Bound, Breach, Table }
+import random
 import ./examples { hazards, high, low, medium, risk_matrix, row }
 import ./model { random_bounded_model }
 
@@ -139,4 +140,24 @@ test "the breaches are the model's, and so are the violations" (seed: u64) {
 
   expect model.table.violations().map(pair => (Int(pair.better), Int(pair.worse)))
     == model.violations(model.grades())
+}
+
+test "after any edits, a kept breach reads as the model says" (seed: u64) {
+  var model = random_bounded_model(seed, max_cells: 6, max_grades: 4), rng = random.new(seed)
+  var kept = Set<Breach>()
+  for _ in 0..20 {
+    kept.extend(model.table.breaches())
+    cell = rng.below(model.table.cells.size)
+    grade: Size? = if rng.below(4) == 0 { none } else { rng.below(model.table.grades.size) }
+    model.table.unlock(cell)
+    match rng.below(3) {
+      0 => model.table.set_grade(cell, grade)
+      1 => model.table.set_floor(cell, grade) catch :floor_above_ceiling(_, _, _) {}
+      else => model.table.set_ceiling(cell, grade) catch :floor_above_ceiling(_, _, _) {}
+    }
+
+    for breach in kept {
+      expect model.table.explain_breach(breach) == model.sentence_for(breach)
+    }
+  }
 }

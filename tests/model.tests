@@ -1,6 +1,6 @@
 // Random tables, and a slow model of them that's written from the spec and shares no code with the
 // package.
-import monotone { Axis, Demand, Direction, Obstacle, StepCost, Table }
+import monotone { Axis, Breach, Cell, Demand, Direction, Obstacle, StepCost, Table }
 import random
 import ./examples { numbered }
 
@@ -153,6 +153,23 @@ pub fn Model.is_in_breach(self, cell: Int, grade: Size?) -> Bool {
 // The cells that are in breach, if they have these grades.
 pub fn Model.breaches(self, grades: [Size?]) -> List<Int> {
   List.filled_by(grades.size, cell => Int(cell)).filter(cell => @is_in_breach(cell, grades[cell]))
+}
+
+// A breach holds if its bounds are still set, and would put its cell in breach with no others. It
+// then reads as a fresh one does in a table that has just those bounds.
+pub fn Model.sentence_for(self, breach: Breach) -> Text {
+  out_of_date = "the breach at {@table.describe(breach.cell)} is out of date"
+  var bare = copy self
+  for at, cell in @table.cells {
+    floor = if breach.floor?.set_at == at { breach.floor?.grade } else { none }
+    ceiling = if breach.ceiling?.set_at == at { breach.ceiling?.grade } else { none }
+    if floor is none { bare.table.set_floor(at, none) }
+    if ceiling is none { bare.table.set_ceiling(at, none) }
+    if bare.table.cells[at] != Cell { ..cell, floor, ceiling } { return out_of_date }
+  }
+
+  if not bare.is_in_breach(breach.cell, @table.cells[breach.cell].grade) { return out_of_date }
+  bare.table.explain_breach(breach)
 }
 
 pub fn Model.is_consistent(self, grades: [Size?]) -> Bool {
