@@ -1,7 +1,7 @@
 # Notes
 
 ## Open questions about the spec
-- Should a fill give a locked blank a grade? The ticket on filling doesn't mention locks, and rule 4 says that locked cells never change. So a fill leaves it blank, and such a draft isn't complete. To have it filled, unlock it first.
+- Should `explain_breach` refuse a breach that was written by hand, or that came from a table with other axes? It checks that the bounds are set and rule out the grade, but takes the breach's word that they bind its cell, as `explain` takes a violation's that one cell is the better input. No edit can change that, and checking it would take a search of a partly ordered axis for each sentence.
 
 ## Rules that must always hold
 1. Every pair of cells in which the better input has the worse grade is listed, and no other pair is.
@@ -19,6 +19,7 @@
 13. Each grade that's filled in is the nearest one that fits to the grade that I asked for, going by the ranges of the table as I gave it.
 14. A fill lists every cell that it filled, and no other.
 15. A fill gives a grade to every blank that isn't locked, and changes nothing else.
+16. A breach's sentence is true of the table as it is now, however long I've kept the breach.
 
 ## Other rules
 - Each cell has a cost for a step up and one for a step down, both 1 unless the caller says otherwise.
@@ -35,6 +36,6 @@
 - Violations are sorted by their better cell and then their worse one, and locks don't hide them. Changes, breaches, blank ranges and filled cells are in the order of their cells.
 - Any cell can have a floor and a ceiling, even a blank or locked one. A floor binds its own cell and every worse input, and a ceiling binds its own cell and every better input. Only a floor above the same cell's ceiling is refused. A grade that breaks a bound is accepted.
 - A cell is in breach if its grade is outside a bound that binds it, or if those bounds leave it no grade. A floor at the mildest grade, or a ceiling at the most severe, is still reported with a breach if it's the strictest.
-- A breach's sentence names both bounds if they leave no grade, and otherwise the one that the grade breaks. If the grade has since been mended, it says that the cell is within its bounds.
+- A breach's sentence names both bounds if they leave no grade, and otherwise the one that the grade breaks. It says that the breach is out of date, with the cell's present grade, unless each bound that the breach records is set at the same cell and grade, even one that isn't at fault, and those bounds still put the cell in breach.
 - A direction limits just the graded cells, and adds no bounds to the repaired table.
 - A demand is a graded cell's lock, a floor, a ceiling or the direction. If several pairs of demands conflict, the obstacle is one of them, so removing it may show another. Unless it's two locks, it names the strictest of each cell's demands, and of equally strict ones a lock comes first, then a bound, and then the direction.

@@ -71,6 +71,8 @@ raising 2 cells costs 2
 two demands contradict each other: rare/fatal (medium) is held at or above high by its floor, and at or below medium by the repair's direction
 ```
 
+You can keep a breach while you edit the table. Once its grade is mended, or a bound that it records is changed, its sentence is "the breach at rare/fatal (high) is out of date", with the cell's present grade. The cell may be in breach of another bound by then, so call `breaches` again.
+
 A *demand* is a graded cell's lock, a floor, a ceiling or the repair's direction. A repair is refused if one demand holds a cell at or above some grade, and another holds that cell, or one with a worse input, below it. The `Obstacle` has the two cells as `violation.better` and `violation.worse`, which may be the same, and the `kind` and `grade` of their demands as `at_least` and `at_most`. If two locked cells contradict each other, it's such a pair.
 
 ### Filling the blanks
@@ -143,7 +145,7 @@ These hold for every table. They don't promise that a call is quick, or that it 
 - `Axis.ordered`, `Table.new`, `cell_at` and `grade_named` accept all valid input, and refuse the rest. `Axis.partly_ordered` refuses bad names and every circle, and refuses good names only for a circle.
 - `levels_of` and `grade_name` give a cell's own levels and grade. `describe` and `explain` show those names, with the better cell first.
 - The description of an obstacle, an inconsistent table or a refused edit names the right cells. An obstacle's also gives the kind and grade of each demand, unless both are locks.
-- `explain_breach` names the cell, the bounds at fault and where they're set, if the table hasn't changed since you got the breach. After you change a bound, call `breaches` again, since the sentence for an old breach can be wrong.
+- `explain_breach` names the cell, the bounds at fault and where they're set, if the breach's bounds are all still set and still rule out the cell's grade, or every grade for a blank. Otherwise it says that the breach is out of date. So a breach that you got from this table, however long ago, never blames a cell that's within its bounds.
 
 The six edits and `cell_at` are also proved not to panic, given numbers that are in range. The proof that every circle is refused takes the claims of Stet's `graph` library as given.
 
@@ -155,7 +157,7 @@ The six edits and `cell_at` are also proved not to panic, given numbers that are
 - That each call finishes, how long it takes, and that the other calls don't panic.
 - Which `InputError` a bad name or shape gets, and the names in it.
 - That the same pairs give equal axes, in any order and with any repeats.
-- Which of a cell's demands an obstacle names, that `InBreach` has the first breach, and the sentence for a breach whose grade has since been mended.
+- Which of a cell's demands an obstacle names, and that `InBreach` has the first breach.
 - That `fill_blanks` fails with the same violation or breach as `blank_ranges`.
 - The sentence that a failure prints around its names or its description.
 

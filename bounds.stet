@@ -95,7 +95,8 @@ fn Breach.fault(self, grade: Size?) -> Fault? {
   none
 }
 
-// A breach for a person to read, with just the bounds that are at fault.
+// A breach for a person to read, with just the bounds that are at fault. It's out of date if one of
+// its bounds has since been changed, or if they no longer put its cell in breach.
 pub fn Table.explain_breach(self, breach: Breach) -> Text {
   require breach.cell < @cells.size
   claim if @has_strictest_bounds(breach) and @is_in_breach(@grading(), breach.cell) {
@@ -115,8 +116,14 @@ pub fn Table.explain_breach(self, breach: Breach) -> Text {
   }
 
   proof if @has_strictest_bounds(breach) { fault_is_a_breach(self, breach) }
+
+  // If the bounds leave any grade, they leave the mildest that the floor allows.
+  prove if @still_holds(breach) and @cells[breach.cell].grade is none {
+    rules_out(breach, breach.floor?.grade else 0)
+  }
+
   cell = @describe(breach.cell)
-  fault = breach.fault(@cells[breach.cell].grade) else return "{cell} is within its bounds"
+  fault = @present_fault(breach) else return "the breach at {cell} is out of date"
   match fault {
     :no_grade_fits(floor, ceiling) => {
       (lowest, highest) = (@describe_bound(floor), @describe_bound(ceiling))
@@ -125,6 +132,16 @@ pub fn Table.explain_breach(self, breach: Breach) -> Text {
     :below(floor) => "{cell} is below the floor {@describe_bound(floor)}"
     :above(ceiling) => "{cell} is above the ceiling {@describe_bound(ceiling)}"
   }
+}
+
+// What's wrong with a breach's cell now, if the bounds that it records are all still set.
+fn Table.present_fault(self, breach: Breach) -> Fault? {
+  if breach.floor is some(floor) and @cells.get(floor.set_at)?.floor != floor.grade { return none }
+  if breach.ceiling is some(ceiling) and @cells.get(ceiling.set_at)?.ceiling != ceiling.grade {
+    return none
+  }
+
+  breach.fault(@cells[breach.cell].grade)
 }
 
 fn Table.describe_bound(self, bound: Bound) -> Text {

@@ -117,7 +117,7 @@ test "a breach that has since been mended blames no bound" {
   table.set_floor(0, medium)
   breach = table.breaches()[0]
   table.set_grade(0, medium)
-  expect table.explain_breach(breach) == "a (medium) is within its bounds"
+  expect table.explain_breach(breach) == "the breach at a (medium) is out of date"
 }
 
 test "the breaches are the model's, and so are the violations" (seed: u64) {
