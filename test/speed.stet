@@ -1,10 +1,7 @@
 // Checks that calls on large tables take seconds, and not minutes.
 import monotone { Axis, Table, Violation }
 import random
-import tasks
-
-// Each call needs a second or so, and one that's quadratic needs up to minutes.
-const time_allowed = 10s
+import ./support/large_tables { Layout, grid_layout, is_quick, numbered_axis, numerals }
 
 // Each of these has about 160,000 cells.
 const shapes: List<List<Size>> = [
@@ -15,11 +12,6 @@ const shapes: List<List<Size>> = [
   [400, 400],
   [54, 54, 54],
 ]
-
-// Some axes, and a height for each cell, which never falls as its input gets worse.
-type Layout { name: Text, axes: List<Axis>, heights: List<Int> }
-
-fn Layout.height_count(self) -> Int { (@heights.max() else 0) + 1 }
 
 type Damage = upside_down | sawtooth | all_random
 
@@ -109,26 +101,6 @@ fn lists_violations(layout: Layout, grade_count: Size, blank_percent: Int) -> Bo
   })
 }
 
-// Logs the call if it panics or runs out of time. Only CPU time counts, so a busy machine is fine.
-fn is_quick<E: Copy>(what: Str, call: concurrent fn() fails E) -> Bool fails E {
-  limits = tasks.Limits { cpu: :total(time_allowed) }
-  tasks.isolated(limits: limits, () => call()) catch tasks.StopReport(report) {
-    Log.line("{what}: {report}")
-    return false
-  }
-
-  true
-}
-
-fn grid_layout(shape: List<Size>) -> Layout {
-  var heights: List<Int> = [0]
-  for size in shape {
-    heights = heights.flat_map(height => List.filled_by(size, level => height + level))
-  }
-
-  Layout { name: "{shape}", axes: shape.map(numbered_axis), heights }
-}
-
 // One partly ordered axis, on which each level comes just before one of the next four.
 fn tree_layout(size: Size) -> Layout {
   var rng = random.new(1)
@@ -137,7 +109,3 @@ fn tree_layout(size: Size) -> Layout {
   axis = Axis.partly_ordered("axis", levels, pairs)
   Layout { name: "a tree", axes: [axis], heights: List.filled_by(size, level => level) }
 }
-
-fn numbered_axis(size: Size) -> Axis { Axis.ordered("axis", numerals(size)) }
-
-fn numerals(count: Size) -> List<Text> { List.filled_by(count, number => "{number}") }
