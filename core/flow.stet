@@ -5,6 +5,7 @@
 // `graph.Network.max_flow` won't do, since its capacities have 32 bits and a link here has no
 // limit.
 import ./order { Link }
+import ./spread
 
 // How much each link carries, and which nodes have no way to send more to a node that's short. For
 // each of the others, `distances` says how many links long the shortest such way is.
@@ -37,7 +38,7 @@ pub fn maximum_flow(links: [Link], excesses: [i128]) -> Flow {
   Flow { amounts: take network.amounts, is_cut_off, distances: take network.heights }
 }
 
-fn Network.new(links: [Link], excesses: [i128]) -> Network {
+fn Network.new(links: [Link], take excesses: List<i128>) -> Network {
   // Each entry starts at the end of its node's arcs, and moves back as they're filled in.
   var first_arc = List.filled(excesses.size + 1, Size(0))
   for link in links {
@@ -55,7 +56,8 @@ fn Network.new(links: [Link], excesses: [i128]) -> Network {
     arcs[first_arc[link.worse]] = Arc { target: link.better, link: at, is_forward: false }
   }
 
-  Network { arcs, first_arc, amounts: List.filled(links.size, i128(0)), excesses, heights: [] }
+  amounts = spread.first_amounts(links, edit excesses)
+  Network { arcs, first_arc, amounts, excesses, heights: [] }
 }
 
 // Sets each height to the exact distance, by a search back from the nodes that are short. Returns

@@ -10,6 +10,8 @@ pub data Link { better: Size, worse: Size }
 
 Link is Ordered
 
+pub fn Link.flipped(self) -> Link { Link { better: @worse, worse: @better } }
+
 // One number comes before another if a path of links leads from it to the other.
 //
 // The constructors list the links so that one pass over them carries a value as far as it can go.
@@ -148,7 +150,7 @@ pub fn Order.reversed(self) -> Order {
     every b in 0..@size { result.leads(a, b) == @leads(b, a) }
   }
 
-  links = @links.reversed().map(link => Link { better: link.worse, worse: link.better })
+  links = @links.reversed().map(link => link.flipped())
   reversal = Order { size: @size, links }
   prove every a in 0..@size {
     every b in 0..@size { reversal.leads(a, b) == @leads(b, a) }
