@@ -32,4 +32,9 @@ pub fn grid_layout(shape: List<Size>) -> Layout {
 
 pub fn numbered_axis(size: Size) -> Axis { Axis.ordered("axis", numerals(size)) }
 
+pub fn paired_axis(size: Size, pairs: [(Int, Int)]) -> Axis {
+  levels = numerals(size)
+  Axis.partly_ordered("axis", levels, pairs.map(((a, b)) => (levels[a], levels[b])))
+}
+
 pub fn numerals(count: Size) -> List<Text> { List.filled_by(count, number => "{number}") }

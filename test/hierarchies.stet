@@ -1,0 +1,58 @@
+// Checks that a repair stays quick on wide hierarchies, where all flow passes through a busy level.
+import monotone { StepCost, Table }
+import ./support/large_tables { is_quick, paired_axis }
+
+// Level 0 is the root. The levels after it have positive heights, and those before it negative
+// ones.
+type Hierarchy { heights: List<Int> = [0], pairs: List<(Int, Int)> = [] }
+
+// Gives the root `fans[0]` branches, each of those `fans[1]`, and so on. `step` is 1 for branches
+// that get worse, and -1 for those that get better.
+fn Hierarchy.grow(edit self, fans: [Size], step: Int) {
+  var parents: List<Int> = [0]
+  for fan in fans {
+    first = @heights.size
+    for parent in parents {
+      for _ in 0..fan {
+        level = @heights.size
+        @heights.push(@heights[parent] + step)
+        @pairs.push(if step > 0 { (parent, level) } else { (level, parent) })
+      }
+    }
+
+    parents = List.filled_by(@heights.size - first, at => first + at)
+  }
+}
+
+// The levels after the root are low, and the rest are high.
+fn Hierarchy.upside_down_table(self) -> Table {
+  cells: List<Text> = @heights.map(height => if height > 0 { "low" } else { "high" })
+  Table.new([paired_axis(@heights.size, @pairs)], ["low", "high"], cells)
+}
+
+fn main() -> u8 {
+  results: List<Bool> = [repairs_under_costly_root(), repairs_at_equal_costs()]
+  if results.has(false) { 1 } else { 0 }
+}
+
+fn repairs_under_costly_root() -> Bool {
+  var hierarchy = Hierarchy {}
+  hierarchy.grow([125_000, 1], step: 1)
+  var table = hierarchy.upside_down_table()
+  table.set_cost(0, StepCost { up: 1, down: 1_000_000 })
+  raises_low_cells("repairing under a costly root", table, 250_000)
+}
+
+fn repairs_at_equal_costs() -> Bool {
+  var hierarchy = Hierarchy {}
+  for step in [1, -1] { hierarchy.grow([62_500, 1], step) }
+  raises_low_cells("repairing at equal costs", hierarchy.upside_down_table(), 125_000)
+}
+
+fn raises_low_cells(what: Str, table: Table, count: Size) -> Bool {
+  is_quick(what, () => {
+    repair = table.repair()
+    if repair.changes.size != count or repair.cost != count { panic("expected {count} steps") }
+    if repair.changes.any(change => change.to != 1) { panic("expected only raises") }
+  })
+}
