@@ -1,6 +1,17 @@
 // Checks that a repair stays quick on wide hierarchies, where all flow passes through a busy level.
 import monotone { StepCost, Table }
-import ./support/large_tables { is_quick, paired_axis }
+import random
+import ./support/large_tables { is_quick, numbered_axis, paired_axis }
+
+// Each of these makes about 120,000 levels on one side of the root.
+const fan_lists: List<List<Size>> = [
+  [120_000],
+  [60_000, 1],
+  [30_000, 3],
+  [12_000, 1, 1, 2, 1, 2],
+  [2, 30_000, 1],
+  [350, 350],
+]
 
 // Level 0 is the root. The levels after it have positive heights, and those before it negative
 // ones.
@@ -31,7 +42,17 @@ fn Hierarchy.upside_down_table(self) -> Table {
 }
 
 fn main() -> u8 {
-  results: List<Bool> = [repairs_under_costly_root(), repairs_at_equal_costs()]
+  var results: List<Bool> = [repairs_under_costly_root(), repairs_at_equal_costs()]
+  var rng = random.new(1)
+  for before in fan_lists {
+    for after in fan_lists {
+      var hierarchy = Hierarchy {}
+      hierarchy.grow(before, step: -1)
+      hierarchy.grow(after, step: 1)
+      results.push(repairs_scrambled(edit rng, hierarchy, "{before} before and {after} after"))
+    }
+  }
+
   if results.has(false) { 1 } else { 0 }
 }
 
@@ -54,5 +75,22 @@ fn raises_low_cells(what: Str, table: Table, count: Size) -> Bool {
     repair = table.repair()
     if repair.changes.size != count or repair.cost != count { panic("expected {count} steps") }
     if repair.changes.any(change => change.to != 1) { panic("expected only raises") }
+  })
+}
+
+// Each table has its own share of cells that are graded upside down, and its own cost for the root,
+// which may outweigh none, some or all of the others. Some have a second axis.
+fn repairs_scrambled(edit rng: random.Rng, hierarchy: Hierarchy, name: Str) -> Bool {
+  (width, wrong_percent) = (1 + rng.below(2), [50, 90, 100][rng.below(3)])
+  root_cost = [u32(1), 40_000, 1_000_000][rng.below(3)]
+  cells: List<Text> = hierarchy.heights.flat_map(height => List.filled_by(width, _ => {
+    if (height > 0) == (rng.below(100) < wrong_percent) { Text("low") } else { "high" }
+  }))
+
+  axes = [paired_axis(hierarchy.heights.size, hierarchy.pairs), numbered_axis(width)]
+  var table = Table.new(axes, ["low", "high"], cells)
+  table.set_cost(0, StepCost { up: root_cost, down: root_cost })
+  is_quick("repairing {name}, {wrong_percent}% wrong, with a root that costs {root_cost}", () => {
+    if not table.repair().table.is_consistent() { panic("expected a consistent table") }
   })
 }
