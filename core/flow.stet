@@ -1,6 +1,10 @@
-// Finds a maximum flow by the push-relabel method. Each node starts with an excess, which may be
-// negative, and a link can carry any amount from its better end to its worse end. As much excess as
-// possible is moved to the nodes that are short.
+// Finds a maximum flow by Hochbaum's pseudoflow method. Each node starts with an excess, which may
+// be negative, and a link can carry any amount from its better end to its worse end. As much excess
+// as possible is moved to the nodes that are short.
+//
+// It's like the push-relabel method, except that the nodes that an excess has passed through stay
+// joined in a tree. If the excess reaches a dead end, it leaves by any node of that tree. Pushing
+// it back a link at a time would make a busy node look at all of its links for each dead end.
 //
 // `graph.Network.max_flow` won't do, since its capacities have 32 bits and a link here has no
 // limit.
@@ -21,9 +25,22 @@ type Network {
   amounts: List<i128>,
   excesses: List<i128>,
 
-  // A node's height is at most its distance from a node that's short, and flow only goes downhill.
+  // A node's height is at most its distance from a node that's short, and flow never goes uphill.
   // A node that's cut off has the number of nodes as its height.
   heights: List<Size>,
+}
+
+// The trees of one round. Only a root has an excess or is short, and no node is below its parent.
+type Forest {
+  // The arc to a node's parent is kept as the last of its arcs.
+  parents: List<Size?>,
+
+  // A node's arcs before this one lead to no lower node, and to no child of its own height.
+  next_arcs: List<Size>,
+
+  // The roots that have an excess, and how much more work the round may do.
+  queue: Deque<Size>,
+  budget: Int,
 }
 
 pub fn maximum_flow(links: [Link], excesses: [i128]) -> Flow {
@@ -91,47 +108,93 @@ fn Network.measure_heights(edit self) -> List<Size> {
 // the true distances as it goes, so it stops when it has done about as much work as measuring them
 // again would take.
 fn Network.drain(edit self, active: [Size]) {
-  var queue = Deque<Size>(), budget = @arcs.size
-  for node in reverse active { queue.push_back(node) }
-  while budget > 0 and queue.pop_front() is some(node) {
-    budget -= 1 + @first_arc[node + 1] - @first_arc[node]
-    lowest = @push_downhill(node, edit queue)
-    if @excesses[node] > 0 {
-      @heights[node] = min(lowest + 1, @excesses.size)
-      if @heights[node] < @excesses.size { queue.push_back(node) }
+  var forest = Forest {
+    parents: List.filled(@excesses.size, none),
+    next_arcs: copy @first_arc,
+    queue: Deque(),
+    budget: @arcs.size + @excesses.size,
+  }
+
+  for node in reverse active { forest.queue.push_back(node) }
+
+  var path = List<Size>()
+  while forest.budget > 0 and forest.queue.pop_front() is some(root) {
+    @find_way_down(root, edit path, edit forest)
+    if not path.is_empty() {
+      @hang_by(path, edit forest)
+      @push_toward_root(root, edit forest)
+    } else if @heights[root] < @excesses.size {
+      forest.queue.push_back(root)
     }
   }
 }
 
-// Pushes a node's excess to its lower neighbors, and queues those that now have some. If any is
-// left, it returns the least height of a neighbor that could take it.
-fn Network.push_downhill(edit self, node: Size, edit queue: Deque<Size>) -> Size {
-  var lowest = @excesses.size
-  for arc in @arcs[@first_arc[node]..@first_arc[node + 1]] {
-    if not @is_open(arc) { continue }
-
-    if @heights[arc.target] < @heights[node] {
-      amount = @amount_to_push(node, arc)
-      if @excesses[arc.target] == 0 { queue.push_back(arc.target) }
-      @amounts[arc.link] += if arc.is_forward { amount } else { -amount }
-      @excesses[arc.target] += amount
-      @excesses[node] -= amount
-      if @excesses[node] == 0 { break }
+// Searches the part of a tree that's level with its root for an open arc to a lower node, and
+// raises each node that has no way to one. `path` gets the nodes on the way, each of which is left
+// by its next arc. It's empty if there's no way down.
+fn Network.find_way_down(edit self, root: Size, edit path: List<Size>, edit forest: Forest) {
+  path.clear()
+  path.push(root)
+  while path.last() is some(node) {
+    if @next_step(node, edit forest) is some(target) {
+      if @heights[target] < @heights[node] { return }
+      path.push(target)
+    } else {
+      @heights[node] += 1
+      forest.next_arcs[node] = @first_arc[node]
+      _ = path.pop()
     }
+  }
+}
 
-    if @is_open(arc) { lowest = min(lowest, @heights[arc.target]) }
+// Skips to a node's next arc that's open to a lower node, or leads to a child of the same height.
+fn Network.next_step(self, node: Size, edit forest: Forest) -> Size? {
+  height = @heights[node]
+  for at in forest.next_arcs[node]..@first_arc[node + 1] {
+    forest.budget -= 1
+    arc = @arcs[at]
+    if (@heights[arc.target] < height and @is_open(arc))
+        or (@heights[arc.target] == height and forest.parents[arc.target] == node) {
+      forest.next_arcs[node] = at
+      return arc.target
+    }
   }
 
-  lowest
+  none
+}
+
+// Makes each node of a path the child of the next, and the last a child of the lower node. The arc
+// to a node's old parent becomes its next arc, so that the search doesn't miss that new child.
+fn Network.hang_by(edit self, path: [Size], edit forest: Forest) {
+  for node in path {
+    forest.parents[node] = @arcs[forest.next_arcs[node]].target
+    @arcs.swap(forest.next_arcs[node], @first_arc[node + 1] - 1)
+  }
+}
+
+// Pushes a node's excess from parent to parent. Where an arc can't take it all, the tree is split,
+// and the rest stays behind at a new root.
+fn Network.push_toward_root(edit self, start: Size, edit forest: Forest) {
+  var node = start
+  while @excesses[node] > 0 and forest.parents[node] is some(parent) {
+    forest.budget -= 1
+    arc = @arcs[@first_arc[node + 1] - 1]
+    amount = if arc.is_forward { @excesses[node] } else { min(@excesses[node], @amounts[arc.link]) }
+    had_excess = @excesses[parent] > 0
+    @amounts[arc.link] += if arc.is_forward { amount } else { -amount }
+    @excesses[node] -= amount
+    @excesses[parent] += amount
+    if @excesses[node] > 0 {
+      forest.parents[node] = none
+      forest.queue.push_back(node)
+    }
+
+    if forest.parents[parent] is none and @excesses[parent] > 0 and not had_excess {
+      forest.queue.push_back(parent)
+    }
+
+    node = parent
+  }
 }
 
 fn Network.is_open(self, arc: Arc) -> Bool { arc.is_forward or @amounts[arc.link] > 0 }
-
-// A node that's short gets no more than it lacks. Otherwise a node with many such neighbors would
-// hand all of its excess to each in turn, and wait for the rest to come back.
-fn Network.amount_to_push(self, node: Size, arc: Arc) -> i128 {
-  var amount = @excesses[node]
-  if not arc.is_forward { amount = min(amount, @amounts[arc.link]) }
-  if @excesses[arc.target] < 0 { amount = min(amount, -@excesses[arc.target]) }
-  amount
-}
