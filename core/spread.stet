@@ -6,6 +6,10 @@
 // depends on it.
 import ./order { Link }
 
+// An excess that covers no more than one part in this many of what's lacking is left to the solver.
+// Handing out many small ones makes bad guesses, which take longer to undo than they save.
+const small_share = 32
+
 // Returns how much each link carries, and moves that much excess along it.
 pub fn first_amounts(links: [Link], edit excesses: List<i128>) -> List<i128> {
   if (excesses.max() else 0) >= -(excesses.min() else 0) { return hand_out(links, edit excesses) }
@@ -19,11 +23,15 @@ pub fn first_amounts(links: [Link], edit excesses: List<i128>) -> List<i128> {
   amounts
 }
 
-// Each node that's short is supplied by the node before it that has the most. One pass is enough
-// for each step, given how an Order lists its links.
+// Each node that's short is supplied by the node before it that has the most, while that lasts. One
+// pass is enough for each step, given how an Order lists its links.
 fn hand_out(links: [Link], edit excesses: List<i128>) -> List<i128> {
+  var needs = excesses.map(excess => max(-excess, 0)), amounts = List.filled(links.size, i128(0))
+  least_supply = needs.sum() / small_share
+  var supplies = excesses.map(excess => if excess > least_supply { excess } else { 0 })
+  if supplies.all(supply => supply == 0) { return amounts }
+
   // A node's inlet is the last link on the way from its supplier.
-  var supplies = excesses.map(excess => max(excess, 0))
   var inlets = List.filled(excesses.size, links.size)
   for at, link in links {
     if supplies[link.better] > supplies[link.worse] {
@@ -33,18 +41,12 @@ fn hand_out(links: [Link], edit excesses: List<i128>) -> List<i128> {
   }
 
   // A node needs what it lacks, and what it has to pass on.
-  var needs = excesses.map(excess => max(-excess, 0))
   for at, link in reverse links {
     if inlets[link.worse] == at { needs[link.better] += needs[link.worse] }
   }
 
-  // A supplier that hasn't enough for all is left to the solver, which would undo a bad guess
-  // slowly.
-  var amounts = List.filled(links.size, i128(0))
   for at, link in links {
-    if inlets[link.worse] != at or needs[link.better] > supplies[link.better] { continue }
-
-    if excesses[link.better] > 0 {
+    if inlets[link.worse] == at and excesses[link.better] > 0 {
       amounts[at] = min(needs[link.worse], excesses[link.better])
       excesses[link.better] -= amounts[at]
       excesses[link.worse] += amounts[at]

@@ -16,8 +16,13 @@ test "a node that lacks the most gathers from all before it" {
   expect excesses == [0, 0, -6, 4]
 }
 
-test "an excess that's too small for all stays where it is" {
+test "an excess that's too small for all goes as far as it can" {
   var excesses: List<i128> = [4, 0, -2, -3]
+  expect first_amounts(fork, edit excesses) == [4, 2, 2]
+  expect excesses == [0, 0, 0, -1]
+}
+
+test "an excess that's a small share of what's lacking stays where it is" {
+  var excesses: List<i128> = [1] + List.filled(small_share, i128(-1))
   expect first_amounts(fork, edit excesses) == [0, 0, 0]
-  expect excesses == [4, 0, -2, -3]
 }
