@@ -22,6 +22,7 @@ import ./core/cheapest { Goal, cell_cost, is_preferred, is_within, total_cost }
 import ./core/cut { Numbers }
 import ./core/limits { Range, has_no_clash, is_clash, is_tightened }
 import ./core/order { Order, leads_on, link_leads, rises_along }
+import ./core/product { all_lead, is_product, size_of_all }
 import ./core/violations
 import ./input_error
 import ./names { are_distinct }
@@ -266,12 +267,15 @@ pub fn Table.violations(self) -> List<Violation> {
 
   claim every at in 1..result.size { result[at - 1] < result[at] }
 
+  (factors, ranges) = (@factors(), @graded_ranges())
+  if violations.find_among_few(factors, @order, ranges) is some(found) { return found }
+
   // The repair with the fewest steps, whatever the costs and locks, leaves few cells to search
   // from.
   goals = @cells.map(cell => goal_for(cell, scale: 0))
   unpinned = List.filled(@cells.size, range_for(none, @grades.size))
   trend = cheapest.grades_for(@order, goals, unpinned, @grades.size)
-  violations.find_all(@order, @graded_ranges(), trend)
+  violations.find_all(factors, @order, ranges, trend)
 }
 
 // The range of each blank cell, in the order of the cells. Each range supposes that the other
@@ -329,6 +333,15 @@ pub fn Table.blank_ranges(self) -> List<BlankRange> fails Inconsistent | InBreac
   }
 
   blanks
+}
+
+// The orders of the axes.
+fn Table.factors(self) -> List<Order> {
+  claim is_product(result, @order)
+
+  factors = @axes.map(axis => axis.order)
+  proof axes_are_factors(@axes, factors)
+  factors
 }
 
 // Pins every graded cell to its grade.

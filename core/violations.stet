@@ -1,6 +1,31 @@
 // Lists the pairs of cells whose ranges contradict each other.
 import ./limits { Range, Violation, is_clash, mirrored }
 import ./order { Order, follow, leads_on, leads_one_further, link_leads, rises_along }
+import ./product { is_product }
+import ./sweep
+
+// Finding a trend and searching by it take at least this many of a sweep's steps for each link.
+const least_search_cost = 200
+
+// A search takes about this many of a sweep's steps to follow a link.
+const search_step_cost = 16
+
+// Even in a small table, a search gets to look at its cell's neighborhood.
+const least_budget = 8
+
+// Returns each pair once, in order, or none if that would take longer than `find_all`. It's quick
+// if few cells have a grade, however far apart they are.
+pub fn find_among_few(factors: [Order], order: Order, ranges: [Range]) -> List<Violation>? {
+  proved require is_product(factors, order) and ranges.size == order.size
+  claim if result is some(pairs) { are_all_clashes(order, ranges, pairs) }
+
+  lowest = ranges.map(range => range.high).min() else return []
+  starts = List.filled_by(ranges.size, cell => Size(cell)).filter(cell => ranges[cell].low > lowest)
+  cost = i128(starts.size / sweep.batch_size) * sweep.batch_cost(factors, ranges)
+  if cost > least_search_cost * order.links.size { return none }
+
+  in_order(sweep.find_from(factors, proof_only(order), ranges, starts))
+}
 
 // Returns each pair once, in order.
 //
@@ -10,18 +35,18 @@ import ./order { Order, follow, leads_on, leads_one_further, link_leads, rises_a
 //
 // That typo would still draw the search from each small slip across the whole table. So the cells
 // that reach farthest go first, and are then set aside.
-pub fn find_all(order: Order, ranges: [Range], trend: [Int]) -> List<Violation> {
-  proved require ranges.size == order.size and order.is_rising(trend)
-  claim every pair in result { is_clash(order, ranges, pair.better, pair.worse) }
-  claim every pair: Violation {
-    if is_clash(order, ranges, pair.better, pair.worse) { result.has(pair) }
-  }
-
-  claim every at in 1..result.size { result[at - 1] < result[at] }
+pub fn find_all(factors: [Order], order: Order, ranges: [Range], trend: [Int]) -> List<Violation> {
+  proved require is_product(factors, order) and ranges.size == order.size and order.is_rising(trend)
+  claim are_all_clashes(order, ranges, result)
 
   // A cell that's too mild is too severe when the order and the grades are both upside down.
-  too_severe = Search.new(order, ranges, trend)
-  too_mild = Search.new(order.reversed(), mirrored(ranges), trend.map(grade => -grade))
+  too_severe = Search.new(factors, order, ranges, trend)
+  too_mild = Search.new(
+    product.reversed(factors),
+    order.reversed(),
+    mirrored(ranges),
+    trend.map(grade => -grade),
+  )
 
   var found = List<Violation>(), left = copy ranges, least_reach = order.size
   loop {
@@ -57,40 +82,60 @@ pub fn find_all(order: Order, ranges: [Range], trend: [Int]) -> List<Violation> 
     }
   }
 
-  found.sort()
-  found.dedup()
-  found
+  in_order(found)
+}
+
+fn in_order(take pairs: List<Violation>) -> List<Violation> {
+  claim every pair: Violation { result.has(pair) == (old pairs).has(pair) }
+  claim every at in 1..result.size { result[at - 1] < result[at] }
+
+  pairs.sort()
+  pairs.dedup()
+  pairs
 }
 
 fn swapped(pair: Violation) -> Violation { Violation { better: pair.worse, worse: pair.better } }
 
 // Finds the violations whose better cell is above the trend.
 type Search {
+  factors: List<Order>,
   order: Order,
   trend: List<Int>,
   successors: List<List<Size>>,
 
-  // How many cells the search from each would visit if no other cell were below the trend. Only
-  // speed depends on these.
+  // How many links a search may look at before it leaves its cell to a sweep, which would be
+  // quicker.
+  budget: Int,
+
+  // How many cells the search from each would visit if no other cell were below the trend, or the
+  // number of all cells if it would give up. Only speed depends on these.
   reaches: List<Size>,
 }
+  claim is_product(@factors, @order)
   claim @order.is_rising(@trend) and @order.has_successors(@successors)
 
-fn Search.new(take order: Order, ranges: [Range], take trend: List<Int>) -> Search {
-  proved require ranges.size == order.size and order.is_rising(trend)
+fn Search.new(
+  take factors: List<Order>,
+  take order: Order,
+  ranges: [Range],
+  take trend: List<Int>,
+) -> Search {
+  proved require is_product(factors, order) and ranges.size == order.size and order.is_rising(trend)
   claim identical(result.order, old order) and result.trend == old trend
 
   successors = order.successors()
   ceilings = ceilings_of(order, ranges)
   bounds = List.filled_by(order.size, cell => max(ceilings[cell], trend[cell]))
+  budget = least_budget + sweep.batch_cost(factors, ranges) / sweep.batch_size / search_step_cost
   var reaches = List.filled(order.size, Size(0))
   for cell, range in ranges {
     if range.low > trend[cell] {
-      reaches[cell] = region_under(proof_only(order), successors, bounds, cell, range.low).size
+      region = region_under(proof_only(order), successors, bounds, cell, range.low, budget)
+      reaches[cell] = region?.size else order.size
     }
   }
 
-  Search { order, trend, successors, reaches }
+  Search { factors, order, trend, successors, budget, reaches }
 }
 
 // Searches from each cell that's above the trend and reaches at least that far. It then widens
@@ -134,19 +179,31 @@ fn Search.find_from(self, ranges: [Range], is_due: [Bool]) -> List<Violation> {
   }
 
   ceilings = ceilings_of(@order, ranges)
-  var found = List<Violation>()
+  var found = List<Violation>(), far_reaching = List<Size>()
   for better, range in ranges {
+    invariant every cell in far_reaching { cell < @order.size }
     invariant every pair: Violation {
       if pair.better < better
           and is_clash(@order, ranges, pair.better, pair.worse)
           and is_due[pair.better] {
-        found.has(pair)
+        found.has(pair) or far_reaching.has(pair.better)
       }
     }
 
     if not is_due[better] { continue }
 
-    region = region_under(proof_only(@order), @successors, ceilings, better, range.low)
+    region = region_under(
+      proof_only(@order),
+      @successors,
+      ceilings,
+      better,
+      range.low,
+      @budget,
+    ) else {
+      far_reaching.push(better)
+      continue
+    }
+
     milder = region.filter(cell => ranges[cell].high < range.low)
     prove every worse in 0..@order.size {
       if is_clash(@order, ranges, better, worse) { milder.has(worse) }
@@ -155,6 +212,7 @@ fn Search.find_from(self, ranges: [Range], is_due: [Bool]) -> List<Violation> {
     found.append(milder.map(worse => Violation { better, worse }))
   }
 
+  found.append(sweep.find_from(@factors, proof_only(@order), ranges, far_reaching))
   found
 }
 
@@ -173,23 +231,27 @@ fn ceilings_of(order: Order, ranges: [Range]) -> List<Int> {
 }
 
 // Finds `start` and the cells after it whose ceilings are below a grade. A cell with a higher
-// ceiling has nothing milder after it, so the search doesn't go through it.
+// ceiling has nothing milder after it, so the search doesn't go through it. It returns none if it
+// would have to look at more links than its budget.
 fn region_under(
   order: ProofOnly<Order>,
   successors: [List<Size>],
   ceilings: [Int],
   start: Size,
   grade: Int,
-) -> Set<Size> {
+  budget: Int,
+) -> Set<Size>? {
   proved require order.has_successors(successors)
     and order.is_rising(ceilings)
     and start < order.size
-  claim every cell in result { cell < order.size and order.leads(start, cell) }
-  claim every cell in 0..order.size {
-    if order.leads(start, cell) and ceilings[cell] < grade { result.has(cell) }
+  claim if result is some(found) {
+    (every cell in found { cell < order.size and order.leads(start, cell) })
+      and every cell in 0..order.size {
+        if order.leads(start, cell) and ceilings[cell] < grade { found.has(cell) }
+      }
   }
 
-  var region = Set.of([start]), pending: List<Size> = [start]
+  var region = Set.of([start]), pending: List<Size> = [start], spent = 0
   while pending.pop() is some(cell) {
     invariant region.has(start) and every seen in pending { region.has(seen) }
     invariant every seen in region { seen < order.size and order.leads(start, seen) }
@@ -198,6 +260,9 @@ fn region_under(
         region.has(link.worse)
       }
     }
+
+    spent += successors[cell].size
+    if spent > budget { return none }
 
     for done, next in successors[cell] {
       invariant region.has(start)
@@ -241,4 +306,13 @@ spec fn is_widening(before: [Range], after: [Range]) -> Bool {
   after.size == before.size and every cell, range in after {
     range.low <= before[cell].low and before[cell].high <= range.high
   }
+}
+
+// Whether the pairs are just those that clash, once each and in order.
+pub spec fn are_all_clashes(order: Order, ranges: [Range], pairs: [Violation]) -> Bool {
+  (every pair in pairs { is_clash(order, ranges, pair.better, pair.worse) })
+    and (every pair: Violation {
+      if is_clash(order, ranges, pair.better, pair.worse) { pairs.has(pair) }
+    })
+    and every at in 1..pairs.size { pairs[at - 1] < pairs[at] }
 }

@@ -29,6 +29,19 @@ spec fn is_order_of(axes: [Axis], order: Order) -> Bool {
   }
 }
 
+proof fn axes_are_factors(axes: [Axis], factors: [Order]) {
+  require factors.size == axes.size, every at, axis in axes { identical(factors[at], axis.order) }
+  decreases axes.size
+  claim size_of_all(factors) == size_of(axes)
+  claim every a in 0..size_of(axes) {
+    every b in 0..size_of(axes) { all_lead(factors, a, b) == is_no_worse(axes, a, b) }
+  }
+
+  if axes.size > 0 {
+    axes_are_factors(axes[..axes.size - 1], factors[..axes.size - 1])
+  }
+}
+
 // Whether the ranges pin each cell to its grade in a grading, and leave its blanks free.
 spec fn Table.pins(self, grading: [Size?], ranges: [Range]) -> Bool {
   grading.size == @cells.size and ranges.size == @cells.size and every cell, range in ranges {

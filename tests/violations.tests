@@ -34,6 +34,6 @@ test "a partly ordered axis compares just the levels that its pairs connect" {
 }
 
 test "the violations are the model's" (seed: u64) {
-  model = random_model(seed, max_cells: each(6, 60), max_grades: 9)
+  model = random_model(seed, max_cells: each(6, 60, 200), max_grades: 9)
   expect pairs(model.table) == model.violations(model.grades())
 }

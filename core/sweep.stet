@@ -1,0 +1,150 @@
+// Finds the violations of 64 cells at once, by carrying a bit for each along every axis. That looks
+// at no blank cell, so it's quicker than a search from each if they'd have to cross many.
+import ./limits { Range, Violation, is_clash }
+import ./order { Order, follow, leads_one_further }
+import ./product { all_lead, is_product }
+
+pub const batch_size = 64
+
+// A cell that may be the worse one of a violation.
+data Target { cell: Size, high: Int }
+
+// About how many steps each batch takes, where a step is the time to follow a link.
+pub fn batch_cost(factors: [Order], ranges: [Range]) -> Int {
+  factors.sum(factor => factor.size + 2 * factor.links.size)
+    + targets_in(ranges).size * factors.size
+}
+
+// The violations whose better cell is one of `starts`.
+pub fn find_from(
+  factors: [Order],
+  order: ProofOnly<Order>,
+  ranges: [Range],
+  starts: [Size],
+) -> List<Violation> {
+  proved require is_product(factors, order) and ranges.size == order.size
+  proved require every start in starts { start < order.size }
+  claim every pair in result { is_clash(order, ranges, pair.better, pair.worse) }
+  claim every pair: Violation {
+    if is_clash(order, ranges, pair.better, pair.worse) and starts.has(pair.better) {
+      result.has(pair)
+    }
+  }
+
+  // If a batch's grades are close, few cells are milder than some of them and not all.
+  by_grade = starts.sorted_by(start => ranges[start].low)
+  targets = targets_in(ranges)
+  var found = List<Violation>(), done = 0
+  while done < by_grade.size {
+    invariant every pair in found { is_clash(order, ranges, pair.better, pair.worse) }
+    invariant every pair: Violation {
+      if is_clash(order, ranges, pair.better, pair.worse) and by_grade[..done].has(pair.better) {
+        found.has(pair)
+      }
+    }
+
+    end = min(done + batch_size, by_grade.size)
+    found.append(find_from_batch(factors, order, ranges, by_grade[done..end], targets))
+    done = end
+  }
+
+  found
+}
+
+fn targets_in(ranges: [Range]) -> List<Target> {
+  claim are_targets(ranges, result)
+
+  highest = ranges.map(range => range.low).max() else return []
+  var targets = List<Target>()
+  for cell, range in ranges {
+    if range.high < highest { targets.push(Target { cell, high: range.high }) }
+  }
+
+  targets
+}
+
+fn find_from_batch(
+  factors: [Order],
+  order: ProofOnly<Order>,
+  ranges: [Range],
+  starts: [Size],
+  targets: [Target],
+) -> List<Violation> {
+  proved require is_product(factors, order) and ranges.size == order.size
+  proved require starts.size <= batch_size and every start in starts { start < order.size }
+  proved require are_targets(ranges, targets)
+  claim every pair in result { is_clash(order, ranges, pair.better, pair.worse) }
+  claim every pair: Violation {
+    if is_clash(order, ranges, pair.better, pair.worse) and starts.has(pair.better) {
+      result.has(pair)
+    }
+  }
+
+  lows = starts.map(start => ranges[start].low)
+  highest = lows.max() else return []
+  milder = targets.filter(target => target.high < highest)
+  masks = masks_at(factors, starts, milder.map(target => target.cell))
+
+  var found = List<Violation>()
+  for at, target in milder {
+    if masks[at] == 0 { continue }
+
+    for bit, better in starts {
+      if (masks[at] >> bit) & 1 == 1 and lows[bit] > target.high {
+        found.push(Violation { better, worse: target.cell })
+      }
+    }
+  }
+
+  found
+}
+
+// Gives each end a bit for each start, which is set if that start leads to it in every factor.
+fn masks_at(factors: [Order], take starts: List<Size>, take ends: List<Size>) -> List<u64> {
+  proved require starts.size <= batch_size and every factor in factors { factor.size > 0 }
+  claim result.size == (old ends).size
+  claim every at, end in old ends {
+    every bit, start in old starts { has_bit(result[at], bit) == all_lead(factors, start, end) }
+  }
+
+  var masks = List.filled(ends.size, u64.max_value())
+  for factor in reverse factors {
+    along = masks_along(factor, starts.map(start => Size(start % factor.size)))
+    for at, end in ends { masks[at] &= along[end % factor.size] }
+    for edit start in starts { start /= factor.size }
+    for edit end in ends { end /= factor.size }
+  }
+
+  masks
+}
+
+// Gives each number of one order a bit for each start, which is set if that start leads to it.
+fn masks_along(order: Order, starts: [Size]) -> List<u64> {
+  proved require starts.size <= batch_size and every start in starts { start < order.size }
+  claim result.size == order.size
+  claim every at, mask in result {
+    every bit, start in starts { has_bit(mask, bit) == order.leads(start, at) }
+  }
+
+  var masks = List.filled(order.size, u64(0))
+  for bit, start in starts { masks[start] |= u64(1) <<% bit }
+
+  // Given how an Order lists its links, one pass is enough.
+  while order.links.any(link => masks[link.better] & ~masks[link.worse] != 0) {
+    for link in order.links { masks[link.worse] |= masks[link.better] }
+  }
+
+  masks
+}
+
+// Whether the targets have their cells' own ranges, and include each cell that's below another.
+spec fn are_targets(ranges: [Range], targets: [Target]) -> Bool {
+  (every target in targets {
+    target.cell < ranges.size and target.high == ranges[target.cell].high
+  })
+    and every cell, range in ranges {
+      if ranges.any(other => other.low > range.high) {
+        any target in targets { target.cell == cell }
+      }
+    }
+}
