@@ -87,16 +87,50 @@ fn find_from_batch(
 
   var found = List<Violation>()
   for at, target in milder {
-    if masks[at] == 0 { continue }
-
-    for bit, better in starts {
-      if (masks[at] >> bit) & 1 == 1 and lows[bit] > target.high {
-        found.push(Violation { better, worse: target.cell })
+    invariant every pair in found { is_clash(order, ranges, pair.better, pair.worse) }
+    invariant every done in milder[..at] {
+      every better in starts {
+        if is_clash(order, ranges, better, done.cell) {
+          found.has(Violation { better, worse: done.cell })
+        }
       }
     }
+
+    prove every bit, better in starts {
+      has_bit(masks[at], bit) == order.leads(better, target.cell)
+    }
+
+    add_pairs(starts, lows, target, masks[at], edit found)
   }
 
   found
+}
+
+// Pairs a target with each start that has its bit set and is more severe.
+fn add_pairs(starts: [Size], lows: [Int], target: Target, mask: u64, edit found: List<Violation>) {
+  proved require starts.size <= batch_size and lows.size == starts.size
+  claim every pair in old found { found.has(pair) }
+  claim every bit, better in starts {
+    if has_bit(mask, bit) and lows[bit] > target.high {
+      found.has(Violation { better, worse: target.cell })
+    }
+  }
+
+  claim every pair in found {
+    (old found).has(pair)
+      or (pair.worse == target.cell and any bit, better in starts {
+        better == pair.better and has_bit(mask, bit) and lows[bit] > target.high
+      })
+  }
+
+  proof zero_has_no_bits()
+  if mask == 0 { return }
+
+  for bit, better in starts {
+    if (mask >> bit) & 1 == 1 and lows[bit] > target.high {
+      found.push(Violation { better, worse: target.cell })
+    }
+  }
 }
 
 // Gives each end a bit for each start, which is set if that start leads to it in every factor.
@@ -108,11 +142,22 @@ fn masks_at(factors: [Order], take starts: List<Size>, take ends: List<Size>) ->
   }
 
   var masks = List.filled(ends.size, u64.max_value())
-  for factor in reverse factors {
+  for left, factor in reverse factors {
+    // The masks cover the factors that are done, and `starts` and `ends` are numbered by the rest.
+    invariant starts.size == (old starts).size
+      and ends.size == (old ends).size
+      and masks.size == ends.size
+    invariant every at, end in old ends {
+      every bit, start in old starts {
+        all_lead(factors, start, end)
+          == (has_bit(masks[at], bit) and all_lead(factors[..left], starts[bit], ends[at]))
+      }
+    }
+
     along = masks_along(factor, starts.map(start => Size(start % factor.size)))
-    for at, end in ends { masks[at] &= along[end % factor.size] }
-    for edit start in starts { start /= factor.size }
-    for edit end in ends { end /= factor.size }
+    masks = List.filled_by(ends.size, at => both(masks[at], along[ends[at] % factor.size]))
+    starts = starts.map(start => Size(start / factor.size))
+    ends = ends.map(end => Size(end / factor.size))
   }
 
   masks
@@ -126,15 +171,78 @@ fn masks_along(order: Order, starts: [Size]) -> List<u64> {
     every bit, start in starts { has_bit(mask, bit) == order.leads(start, at) }
   }
 
+  proof zero_has_no_bits()
   var masks = List.filled(order.size, u64(0))
-  for bit, start in starts { masks[start] |= u64(1) <<% bit }
+  for bit, start in starts {
+    invariant are_partial_masks(order, starts, masks, bit)
+
+    masks[start] = either(masks[start], only(bit))
+  }
 
   // Given how an Order lists its links, one pass is enough.
-  while order.links.any(link => masks[link.better] & ~masks[link.worse] != 0) {
-    for link in order.links { masks[link.worse] |= masks[link.better] }
+  while not order.links.all(link => is_within(masks[link.better], masks[link.worse])) {
+    invariant are_partial_masks(order, starts, masks, starts.size)
+
+    for link in order.links {
+      invariant are_partial_masks(order, starts, masks, starts.size)
+
+      prove every start in starts {
+        if order.leads(start, link.better) { order.leads(start, link.worse) }
+      } by {
+        leads_one_further(order, start, link.better, link.worse)
+      }
+
+      masks[link.worse] = either(masks[link.worse], masks[link.better])
+    }
+  }
+
+  prove every at, mask in masks {
+    every bit, start in starts {
+      if order.leads(start, at) { has_bit(mask, bit) }
+    }
+  } by {
+    follow(order, start, at, to => 0 <= to < masks.size and has_bit(masks[to], bit))
   }
 
   masks
+}
+
+fn only(bit: Int) -> u64 {
+  proved require 0 <= bit < 64
+  claim every other in 0..64 { has_bit(result, other) == (other == bit) }
+
+  u64(1) <<% bit
+}
+
+fn either(a: u64, b: u64) -> u64 {
+  claim every bit in 0..64 { has_bit(result, bit) == (has_bit(a, bit) or has_bit(b, bit)) }
+
+  a | b
+}
+
+fn both(a: u64, b: u64) -> u64 {
+  claim every bit in 0..64 {
+    has_bit(result, bit) == (has_bit(a, bit) and has_bit(b, bit))
+  }
+
+  a & b
+}
+
+fn is_within(a: u64, b: u64) -> Bool {
+  claim if result {
+    every bit in 0..64 { has_bit(b, bit) or not has_bit(a, bit) }
+  }
+
+  a & ~b == 0
+}
+
+// Whether no bit is set wrongly, and the first `count` starts have their own.
+spec fn are_partial_masks(order: Order, starts: [Size], masks: [u64], count: Int) -> Bool {
+  masks.size == order.size and every bit, start in starts {
+    start < masks.size
+      and (bit >= count or has_bit(masks[start], bit))
+      and every at, mask in masks { order.leads(start, at) or not has_bit(mask, bit) }
+  }
 }
 
 // Whether the targets have their cells' own ranges, and include each cell that's below another.

@@ -21,6 +21,10 @@ pub fn find_among_few(factors: [Order], order: Order, ranges: [Range]) -> List<V
 
   lowest = ranges.map(range => range.high).min() else return []
   starts = List.filled_by(ranges.size, cell => Size(cell)).filter(cell => ranges[cell].low > lowest)
+  prove every cell, range in ranges {
+    range.high >= lowest and (range.low <= lowest or starts.has(cell))
+  }
+
   cost = i128(starts.size / sweep.batch_size) * sweep.batch_cost(factors, ranges)
   if cost > least_search_cost * order.links.size { return none }
 
