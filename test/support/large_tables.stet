@@ -10,9 +10,14 @@ pub data Layout { name: Text, axes: List<Axis>, heights: List<Int> }
 
 pub fn Layout.height_count(self) -> Int { (@heights.max() else 0) + 1 }
 
-// Logs the call if it panics or runs out of time. Only CPU time counts, so a busy machine is fine.
-pub fn is_quick<E: Copy>(what: Str, call: concurrent fn() fails E) -> Bool fails E {
-  limits = tasks.Limits { cpu: :total(time_allowed) }
+// Logs the call if it panics or runs out of time or memory. Only CPU time counts, so a busy machine
+// is fine.
+pub fn is_quick<E: Copy>(
+  what: Str,
+  call: concurrent fn() fails E,
+  memory: Int = Size.max_items(),
+) -> Bool fails E {
+  limits = tasks.Limits { cpu: :total(time_allowed), memory }
   tasks.isolated(limits: limits, () => call()) catch tasks.StopReport(report) {
     Log.line("{what}: {report}")
     return false
