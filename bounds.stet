@@ -58,8 +58,9 @@ pub fn Table.breaches(self) -> List<Breach> {
   // A missing bound lies outside the grades, so that it loses even to one that rules nothing out.
   ranges =
     @cells.map(cell => Range { low: cell.floor else -1, high: cell.ceiling else @grades.size })
-  floors = limits.floor_cells(@order, ranges)
-  ceilings = limits.ceiling_cells(@order, ranges)
+  factors = @factors_as_given()
+  floors = naming.floor_cells(factors, @order, ranges)
+  ceilings = naming.ceiling_cells(factors, @order, ranges)
 
   var breaches = List<Breach>()
   for cell in 0..@cells.size {

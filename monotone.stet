@@ -21,6 +21,7 @@ import ./axis as axis_module
 import ./core/cheapest { Goal, cell_cost, is_preferred, is_within, total_cost }
 import ./core/cut { Numbers }
 import ./core/limits { Range, has_no_clash, is_clash, is_tightened }
+import ./core/naming
 import ./core/order { Order, leads_on, link_leads, rises_along }
 import ./core/product { all_lead, is_product, size_of_all }
 import ./core/violations
@@ -306,7 +307,8 @@ pub fn Table.blank_ranges(self) -> List<BlankRange> fails Inconsistent | InBreac
   proof clashes_are_violations(self, @grading(), @graded_ranges())
   proof clashes_are_inconsistencies(self, @grading(), @bounded_ranges())
   ranges = limits.tighten(@order, @bounded_ranges()) catch _ {
-    _ = limits.tighten(@order, @graded_ranges()) catch violation {
+    _ = limits.tighten(@order, @graded_ranges()) catch clash {
+      violation = @clash_to_name(@graded_ranges(), clash)
       fail Inconsistent { violation, description: @explain(violation) }
     }
 
@@ -342,6 +344,25 @@ fn Table.factors(self) -> List<Order> {
   factors = @axes.map(axis => axis.order)
   proof axes_are_factors(@axes, factors)
   factors
+}
+
+// The same, with a link for each pair that was given. These decide which cell is named, of several
+// that are equally strict.
+fn Table.factors_as_given(self) -> List<Order> {
+  claim is_product(result, @order)
+
+  factors = @axes.map(axis => axis.order.with_shortcuts())
+  proof axes_are_factors(@axes, factors)
+  factors
+}
+
+// The clash to tell the caller of, which has the same better cell.
+fn Table.clash_to_name(self, ranges: [Range], clash: Violation) -> Violation {
+  proved require ranges.size == @cells.size and is_clash(@order, ranges, clash.better, clash.worse)
+  claim is_clash(@order, ranges, result.better, result.worse)
+
+  ceilings = naming.ceiling_cells(@factors_as_given(), @order, ranges)
+  Violation { better: clash.better, worse: ceilings[clash.better] }
 }
 
 // Pins every graded cell to its grade.

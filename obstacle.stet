@@ -58,7 +58,8 @@ fn Table.obstacle_for(self, clash: Violation, direction: Direction) -> Obstacle 
 
   locks = @locked_ranges()
   proof clashes_are_violations(self, @locked_grading(), locks)
-  _ = limits.tighten(@order, locks) catch violation {
+  _ = limits.tighten(@order, locks) catch lock_clash {
+    violation = @clash_to_name(locks, lock_clash)
     return Obstacle {
       violation,
       at_least: Demand { kind: :lock, grade: locks[violation.better].low },
@@ -67,10 +68,12 @@ fn Table.obstacle_for(self, clash: Violation, direction: Direction) -> Obstacle 
     }
   }
 
-  at_least = @cells[clash.better].at_least(direction) else panic("only a demand narrows a range")
-  at_most = @cells[clash.worse].at_most(direction) else panic("only a demand narrows a range")
-  description = @explain_conflict(clash, at_least, at_most)
-  Obstacle { violation: clash, at_least, at_most, description }
+  violation = @clash_to_name(@demanded_ranges(direction), clash)
+  at_least =
+    @cells[violation.better].at_least(direction) else panic("only a demand narrows a range")
+  at_most = @cells[violation.worse].at_most(direction) else panic("only a demand narrows a range")
+  description = @explain_conflict(violation, at_least, at_most)
+  Obstacle { violation, at_least, at_most, description }
 }
 
 // Pins every locked cell to its grade.

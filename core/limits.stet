@@ -45,15 +45,9 @@ pub fn tighten(order: Order, ranges: [Range]) -> List<Range> fails Violation {
 }
 
 // For each cell, the one with the highest `low` among itself and the cells before it.
-pub fn floor_cells(order: Order, ranges: [Range]) -> List<Size> {
+fn floor_cells(order: Order, ranges: [Range]) -> List<Size> {
   proved require ranges.size == order.size
-  claim result.size == order.size
-  claim every cell, floor in result { floor < order.size and order.leads(floor, cell) }
-  claim every cell, floor in result {
-    every other in 0..order.size {
-      if order.leads(other, cell) { ranges[other].low <= ranges[floor].low }
-    }
-  }
+  claim are_floors(order, ranges, result)
 
   ceiling_cells(order.reversed(), mirrored(ranges))
 }
@@ -61,19 +55,19 @@ pub fn floor_cells(order: Order, ranges: [Range]) -> List<Size> {
 // For each cell, the one with the lowest `high` among itself and the cells after it.
 pub fn ceiling_cells(order: Order, ranges: [Range]) -> List<Size> {
   proved require ranges.size == order.size
-  claim points_ahead(order, result)
-  claim every cell, ceiling in result {
-    every other in 0..order.size {
-      if order.leads(cell, other) { ranges[ceiling].high <= ranges[other].high }
-    }
-  }
+  claim are_ceilings(order, ranges, result)
 
-  var ceilings = List.filled_by(order.size, cell => Size(cell))
+  improved_ceilings(order, ranges, List.filled_by(order.size, cell => Size(cell)))
+}
+
+// The same, given a guess for each cell, which is kept unless another cell has a lower `high`.
+pub fn improved_ceilings(order: Order, ranges: [Range], take ceilings: List<Size>) -> List<Size> {
+  proved require ranges.size == order.size and are_guesses(order, ranges, ceilings)
+  claim are_ceilings(order, ranges, result)
 
   // Given how an Order lists its links, the second pass finds nothing left to do.
   loop {
-    invariant points_ahead(order, ceilings)
-    invariant every cell, ceiling in ceilings { ranges[ceiling].high <= ranges[cell].high }
+    invariant are_guesses(order, ranges, ceilings)
 
     var is_settled = true
     for at, link in reverse order.links {
@@ -152,4 +146,29 @@ pub spec fn is_tightened(order: Order, ranges: [Range], cell: Int, tight: Range)
 pub spec fn points_ahead(order: Order, targets: [Size]) -> Bool {
   targets.size == order.size
     and every cell, target in targets { target < order.size and order.leads(cell, target) }
+}
+
+// Whether each cell also has a target whose `high` is no higher than its own.
+pub spec fn are_guesses(order: Order, ranges: [Range], targets: [Size]) -> Bool {
+  ranges.size == order.size
+    and points_ahead(order, targets)
+    and every cell, target in targets { ranges[target].high <= ranges[cell].high }
+}
+
+// Whether each cell has the one with the lowest `high` among itself and the cells after it.
+pub spec fn are_ceilings(order: Order, ranges: [Range], ceilings: [Size]) -> Bool {
+  ranges.size == order.size and points_ahead(order, ceilings) and every cell, ceiling in ceilings {
+    every other in 0..order.size {
+      if order.leads(cell, other) { ranges[ceiling].high <= ranges[other].high }
+    }
+  }
+}
+
+// Whether each cell has the one with the highest `low` among itself and the cells before it.
+pub spec fn are_floors(order: Order, ranges: [Range], floors: [Size]) -> Bool {
+  ranges.size == order.size and floors.size == order.size and every cell, floor in floors {
+    floor < order.size and order.leads(floor, cell) and every other in 0..order.size {
+      if order.leads(other, cell) { ranges[other].low <= ranges[floor].low }
+    }
+  }
 }

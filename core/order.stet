@@ -189,6 +189,13 @@ pub spec fn Order.leads_within(self, from: Int, to: Int, steps: Int) -> Bool {
     })
 }
 
+// Whether two orders compare the same numbers in the same way, by whatever links.
+pub spec fn Order.is_same_as(self, other: Order) -> Bool {
+  @size == other.size and every a in 0..@size {
+    every b in 0..@size { @leads(a, b) == other.leads(a, b) }
+  }
+}
+
 pub spec fn Order.has_link(self, from: Int, to: Int) -> Bool { is_linked(@links, from, to) }
 
 pub spec fn is_linked(links: [Link], from: Int, to: Int) -> Bool {

@@ -5,6 +5,15 @@ part proofs/product
 
 import ./order { Order }
 
+// How many numbers the product has.
+pub fn size(factors: [Order]) -> Size {
+  claim result == size_of_all(factors)
+
+  var count: Size = 1
+  for factor in factors { count *= factor.size }
+  count
+}
+
 // The same factors, upside down.
 pub fn reversed(factors: [Order]) -> List<Order> {
   claim result.size == factors.size and size_of_all(result) == size_of_all(factors)

@@ -30,7 +30,7 @@ spec fn is_order_of(axes: [Axis], order: Order) -> Bool {
 }
 
 proof fn axes_are_factors(axes: [Axis], factors: [Order]) {
-  require factors.size == axes.size, every at, axis in axes { identical(factors[at], axis.order) }
+  require factors.size == axes.size, every at, axis in axes { factors[at].is_same_as(axis.order) }
   decreases axes.size
   claim size_of_all(factors) == size_of(axes)
   claim every a in 0..size_of(axes) {

@@ -1,0 +1,26 @@
+import random
+import ./order { Link }
+
+test "the cells are those that the factors' product gives, whatever links the order has" (
+  seed: u64,
+) {
+  var rng = random.new(seed), factors = List<Order>()
+  var whole = Order.chain(1), other = Order.chain(1)
+  for _ in 0..rng.below(4) {
+    size = 1 + rng.below(10)
+    links = List.filled_by(rng.below(size * size), _ => {
+      (a, b) = (rng.below(size), rng.below(size))
+      Link { better: min(a, b), worse: max(a, b) }
+    })
+
+    factor = Order.of_links(size, links.sorted()).with_shortcuts()
+    whole = whole.times(factor)
+    other = other.times(Order.of_links(size, links))
+    factors.push(factor)
+  }
+
+  ranges = List.filled_by(whole.size, _ => Range { low: rng.below(3), high: rng.below(3) })
+  expect ceiling_cells(factors, other, ranges) == limits.ceiling_cells(whole, ranges)
+  expect floor_cells(factors, other, ranges)
+    == limits.ceiling_cells(whole.reversed(), mirrored(ranges))
+}
