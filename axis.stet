@@ -9,10 +9,14 @@ import ./names { are_distinct }
 pub type Axis {
   pub readonly name: Text,
   pub readonly levels: List<Text>,
+  // `order` has a link for each pair that was given, and `reduced` lacks those that follow from
+  // the others.
   internal readonly order: Order,
+  internal readonly reduced: Order,
   positions: Map<Text, Size>,
 }
   claim @order.size == @levels.size and @levels.size > 0
+  claim @reduced.is_same_as(@order)
   claim every a in 0..@levels.size {
     every b in 0..a { @levels[a] != @levels[b] }
   }
@@ -35,7 +39,9 @@ pub fn Axis.ordered(name: Str, levels: [Text]) -> Axis fails InputError {
 
   if levels.is_empty() { fail :no_levels(name) }
   if names.first_repeat(levels) is some(level) { fail :repeated_level(name, level) }
-  Axis { name, levels, order: Order.chain(levels.size), positions: names.positions_of(levels) }
+
+  order = Order.chain(levels.size)
+  Axis { name, levels, order, reduced: order, positions: names.positions_of(levels) }
 }
 
 // An axis on which only some levels can be compared. Each pair is a better level and then a worse
@@ -85,6 +91,7 @@ pub fn Axis.partly_ordered(name: Str, levels: [Text], pairs: [(Text, Text)]) -> 
 
   links.sort_by(link => ranks[link.better])
   axis.order = Order.of_links(levels.size, links)
+  axis.reduced = axis.order.reduced()
   axis
 }
 

@@ -132,7 +132,7 @@ fn order_of(axes: [Axis]) -> Order {
   claim is_order_of(axes, result)
 
   var order = Order.chain(1)
-  for axis in axes { order = order.times(axis.order.with_shortcuts()) }
+  for axis in axes { order = order.times(axis.reduced.with_shortcuts()) }
 
   order
 }
@@ -341,7 +341,7 @@ pub fn Table.blank_ranges(self) -> List<BlankRange> fails Inconsistent | InBreac
 fn Table.factors(self) -> List<Order> {
   claim is_product(result, @order)
 
-  factors = @axes.map(axis => axis.order)
+  factors = @axes.map(axis => axis.reduced)
   proof axes_are_factors(@axes, factors)
   factors
 }

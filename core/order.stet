@@ -1,6 +1,7 @@
 // A partial order on the numbers `0..size`, which stand for an axis's levels or a table's cells.
 
 part proofs/order
+part reduction
 
 // Shorter jumps would double the number of shortcuts, and save little time.
 const shortest_shortcut = 7

@@ -125,6 +125,20 @@ proof fn implied_links_lead(order: Order, other: Order, a: Int, b: Int) {
   follow(order, a, b, at => other.leads(a, at))
 }
 
+proof fn implying_links_lead_alike(order: Order, other: Order) {
+  require order.size == other.size
+  require every link in order.links { other.leads(link.better, link.worse) }
+  require every link in other.links { order.leads(link.better, link.worse) }
+  claim order.is_same_as(other)
+
+  prove every a in 0..order.size {
+    every b in 0..order.size { order.leads(a, b) == other.leads(a, b) }
+  } by {
+    if order.leads(a, b) { implied_links_lead(order, other, a, b) }
+    if other.leads(a, b) { implied_links_lead(other, order, a, b) }
+  }
+}
+
 // These two are the kinds of link that a product has.
 spec fn is_column_step(rows: Order, width: Int, a: Int, b: Int) -> Bool {
   width > 0
