@@ -41,6 +41,6 @@ test "a small order is reduced to just the links that nothing else implies" (see
     }
   }
 
-  expect Order.of_links(size, links).reduced().links.sorted()
+  expect Order.of_links(size, links).reduced().links
     == links.filter(link => not is_implied[link.better][link.worse])
 }

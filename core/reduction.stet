@@ -59,11 +59,15 @@ pub fn Order.reduced(self) -> Order {
     reduction.search(link, depths, deepest[link.better], edit budgets[link.better])
   }
 
-  reduced = Order { size: @size, links: reduction.kept.links.reversed() }
-  proof implying_links_lead_alike(self, reduction.kept)
-  prove every link in reduced.links { reduction.kept.leads(link.better, link.worse) }
-  prove every link in reduction.kept.links { reduced.leads(link.better, link.worse) }
-  proof implying_links_lead_alike(reduced, reduction.kept)
+  spec found = reduction.kept
+  proof implying_links_lead_alike(self, found)
+
+  // The solver's speed depends on how the links are listed, so they go back as an axis lists them.
+  kept = reduction.kept.links.sorted_by(link => (turns[link.better], link.worse))
+  reduced = Order { size: @size, links: kept }
+  prove every link in reduced.links { found.leads(link.better, link.worse) }
+  prove every link in found.links { reduced.leads(link.better, link.worse) }
+  proof implying_links_lead_alike(reduced, found)
   reduced
 }
 
