@@ -6,13 +6,16 @@ import ./product { all_lead, is_product }
 
 pub const batch_size = 64
 
+// Finding a cell's number in a factor, and the mask there, takes about this many steps.
+const lookup_cost = 4
+
 // A cell that may be the worse one of a violation.
 data Target { cell: Size, high: Int }
 
 // About how many steps each batch takes, where a step is the time to follow a link.
 pub fn batch_cost(factors: [Order], ranges: [Range]) -> Int {
   factors.sum(factor => factor.size + 2 * factor.links.size)
-    + targets_in(ranges).size * factors.size
+    + lookup_cost * targets_in(ranges).size * factors.size
 }
 
 // The violations whose better cell is one of `starts`.
@@ -30,6 +33,8 @@ pub fn find_from(
       result.has(pair)
     }
   }
+
+  if starts.is_empty() { return [] }
 
   // If a batch's grades are close, few cells are milder than some of them and not all.
   by_grade = starts.sorted_by(start => ranges[start].low)

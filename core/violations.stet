@@ -14,15 +14,23 @@ const search_step_cost = 16
 const least_budget = 8
 
 // Returns each pair once, in order, or none if that would take longer than `find_all`. It's quick
-// if few cells have a grade, however far apart they are.
+// if few cells have a grade, however far apart they are, or if few are above a worse cell.
 pub fn find_among_few(factors: [Order], order: Order, ranges: [Range]) -> List<Violation>? {
   proved require is_product(factors, order) and ranges.size == order.size
   claim if result is some(pairs) { are_all_clashes(order, ranges, pairs) }
 
-  lowest = ranges.map(range => range.high).min() else return []
-  starts = List.filled_by(ranges.size, cell => Size(cell)).filter(cell => ranges[cell].low > lowest)
-  prove every cell, range in ranges {
-    range.high >= lowest and (range.low <= lowest or starts.has(cell))
+  ceilings = ceilings_of(order, ranges)
+  cells = List.filled_by(order.size, cell => Size(cell))
+  starts = cells.filter(cell => ranges[cell].low > ceilings[cell])
+  prove every at, cell in cells {
+    cell == at and (ranges[cell].low <= ceilings[cell] or starts.has(cell))
+  }
+
+  prove every pair: Violation {
+    if is_clash(order, ranges, pair.better, pair.worse) { starts.has(pair.better) }
+  } by {
+    rises_along(order, ceilings, pair.better, pair.worse)
+    prove cells[pair.better] == pair.better
   }
 
   cost = i128(starts.size / sweep.batch_size) * sweep.batch_cost(factors, ranges)
