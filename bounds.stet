@@ -67,7 +67,6 @@ pub fn Table.breaches(self) -> List<Breach> {
     // The breaches so far are those of the cells before this one.
     invariant breaches.map(breach => Int(breach.cell))
       == range_list(0, cell).filter(at => @is_in_breach(@grading(), at))
-    invariant every breach in breaches { @has_strictest_bounds(breach) }
 
     breach = Breach {
       cell,
@@ -115,8 +114,6 @@ pub fn Table.explain_breach(self, breach: Breach) -> Text {
   claim if @are_binding(breach) and not @is_in_breach(@grading(), breach.cell) {
     result == out_of_date
   }
-
-  proof if @has_strictest_bounds(breach) { fault_is_a_breach(self, breach) }
 
   // If the bounds leave any grade, they leave the mildest that the floor allows.
   prove if @still_holds(breach) and @cells[breach.cell].grade is none {

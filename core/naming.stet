@@ -47,11 +47,7 @@ fn look_along(
     invariant are_guesses(order, ranges, ceilings)
 
     for link in reverse factor.links {
-      invariant are_guesses(order, ranges, ceilings)
-
       for offset in 0..stride {
-        invariant are_guesses(order, ranges, ceilings)
-
         better = (block * factor.size + link.better) * stride + offset
         worse = (block * factor.size + link.worse) * stride + offset
         if ranges[ceilings[worse]].high < ranges[ceilings[better]].high {

@@ -48,8 +48,6 @@ pub fn Order.reduced(self) -> Order {
   // shortest links first, since those imply the longer ones.
   links = @links.sorted_by(link => (-turns[link.better], depths[link.worse]))
   for done, link in links {
-    invariant reduction.kept.size == @size
-    invariant every one in reduction.kept.links { @leads(one.better, one.worse) }
     invariant every one in links[..done] { reduction.kept.leads(one.better, one.worse) }
 
     if reduction.reached_from[link.worse] == link.better { continue }
@@ -65,7 +63,6 @@ pub fn Order.reduced(self) -> Order {
   // The solver's speed depends on how the links are listed, so they go back as an axis lists them.
   kept = reduction.kept.links.sorted_by(link => (turns[link.better], link.worse))
   reduced = Order { size: @size, links: kept }
-  prove every link in reduced.links { found.leads(link.better, link.worse) }
   prove every link in found.links { reduced.leads(link.better, link.worse) }
   proof implying_links_lead_alike(reduced, found)
   reduced
@@ -81,11 +78,6 @@ fn Reduction.keep(edit self, link: Link) {
 
   spec before = @kept
   @kept.links.push(link)
-  proof link_leads(@kept, link.better, link.worse)
-  prove every one in before.links { @kept.leads(one.better, one.worse) } by {
-    link_leads(@kept, one.better, one.worse)
-  }
-
   prove every a in 0..@kept.size {
     every b in 0..@kept.size { @kept.leads(a, b) or not before.leads(a, b) }
   } by {

@@ -41,7 +41,6 @@ pub fn find_from(
   targets = targets_in(ranges)
   var found = List<Violation>(), done = 0
   while done < by_grade.size {
-    invariant every pair in found { is_clash(order, ranges, pair.better, pair.worse) }
     invariant every pair: Violation {
       if is_clash(order, ranges, pair.better, pair.worse) and by_grade[..done].has(pair.better) {
         found.has(pair)
@@ -92,17 +91,12 @@ fn find_from_batch(
 
   var found = List<Violation>()
   for at, target in milder {
-    invariant every pair in found { is_clash(order, ranges, pair.better, pair.worse) }
     invariant every done in milder[..at] {
       every better in starts {
         if is_clash(order, ranges, better, done.cell) {
           found.has(Violation { better, worse: done.cell })
         }
       }
-    }
-
-    prove every bit, better in starts {
-      has_bit(masks[at], bit) == order.leads(better, target.cell)
     }
 
     add_pairs(starts, lows, target, masks[at], edit found)
@@ -128,7 +122,6 @@ fn add_pairs(starts: [Size], lows: [Int], target: Target, mask: u64, edit found:
       })
   }
 
-  proof zero_has_no_bits()
   if mask == 0 { return }
 
   for bit, better in starts {
@@ -176,7 +169,6 @@ fn masks_along(order: Order, starts: [Size]) -> List<u64> {
     every bit, start in starts { has_bit(mask, bit) == order.leads(start, at) }
   }
 
-  proof zero_has_no_bits()
   var masks = List.filled(order.size, u64(0))
   for bit, start in starts {
     invariant are_partial_masks(order, starts, masks, bit)
@@ -189,8 +181,6 @@ fn masks_along(order: Order, starts: [Size]) -> List<u64> {
     invariant are_partial_masks(order, starts, masks, starts.size)
 
     for link in order.links {
-      invariant are_partial_masks(order, starts, masks, starts.size)
-
       prove every start in starts {
         if order.leads(start, link.better) { order.leads(start, link.worse) }
       } by {

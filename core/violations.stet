@@ -22,14 +22,9 @@ pub fn find_among_few(factors: [Order], order: Order, ranges: [Range]) -> List<V
   ceilings = ceilings_of(order, ranges)
   cells = List.filled_by(order.size, cell => Size(cell))
   starts = cells.filter(cell => ranges[cell].low > ceilings[cell])
-  prove every at, cell in cells {
-    cell == at and (ranges[cell].low <= ceilings[cell] or starts.has(cell))
-  }
-
   prove every pair: Violation {
     if is_clash(order, ranges, pair.better, pair.worse) { starts.has(pair.better) }
   } by {
-    rises_along(order, ceilings, pair.better, pair.worse)
     prove cells[pair.better] == pair.better
   }
 
@@ -193,6 +188,8 @@ fn Search.find_from(self, ranges: [Range], is_due: [Bool]) -> List<Violation> {
   ceilings = ceilings_of(@order, ranges)
   var found = List<Violation>(), far_reaching = List<Size>()
   for better, range in ranges {
+    // Each pair that's been found is a clash, and each clash so far is found or left to the sweep.
+    invariant every pair in found { is_clash(@order, ranges, pair.better, pair.worse) }
     invariant every cell in far_reaching { cell < @order.size }
     invariant every pair: Violation {
       if pair.better < better

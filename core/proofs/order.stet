@@ -134,6 +134,7 @@ proof fn implying_links_lead_alike(order: Order, other: Order) {
   prove every a in 0..order.size {
     every b in 0..order.size { order.leads(a, b) == other.leads(a, b) }
   } by {
+    // A path in either order is a path in the other.
     if order.leads(a, b) { implied_links_lead(order, other, a, b) }
     if other.leads(a, b) { implied_links_lead(other, order, a, b) }
   }

@@ -52,8 +52,9 @@ pub proof fn step_leads(factors: [Order], at: Int, block: Int, from: Int, to: In
     all_lead_to_itself(rest, block)
   } else {
     inner = size_of_all(rest[at + 1..])
-    prove stride == inner * width
     step_leads(rest, at, block, from, to, offset / width)
+
+    // Both ends have the same number in the last factor.
     last_digit(block * size + from, inner, width, offset)
     last_digit(block * size + to, inner, width, offset)
   }
