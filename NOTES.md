@@ -30,7 +30,7 @@
 - A description shows names as they were given, with "/" between levels and no quoting. So the cells ("x/y", "z") and ("x", "y/z") read alike, and a grade named "blank" reads like a blank cell. `levels_of` and `grade_name` always tell them apart.
 - `violations` has no limit, so a large, badly scrambled table can use up the machine's memory.
 - Names are compared exactly, so case and spaces matter. An axis's levels have to differ, and so do a table's grades. An axis needs a level, and a table needs a grade. A grade's name can't be empty.
-- Pairs that go in a circle are refused, with the circle's levels. Pairing a level with itself, repeating a pair or listing the pairs in another order is accepted and changes nothing. A pair that already follows from the others changes no violation, repair or range, but `==` tells the two axes apart.
+- Pairs that go in a circle are refused, with the circle's levels. Pairing a level with itself, repeating a pair or listing the pairs in another order is accepted and changes nothing. A pair that already follows from the others changes no violation, repair or range, but `==` tells the two axes apart, and it can change which of several equally strict cells a breach or a failure names.
 - A table with no axes has one cell.
 - `set_grade` refuses to change a locked cell until it's unlocked. A blank can be locked too, which keeps it blank, even in a fill. It still gets a range, and its lock is never an obstacle, though its bounds can be.
 - Violations are sorted by their better cell and then their worse one, and locks don't hide them. Changes, breaches, blank ranges and filled cells are in the order of their cells.

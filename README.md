@@ -150,18 +150,18 @@ These hold for every table. They don't promise that a call is quick, or that it 
 The six edits and `cell_at` are also proved not to panic, given numbers that are in range. The proof that every circle is refused takes the claims of Stet's `graph` library as given.
 
 ## What's checked on every call
-- Of the repairs that keep the locks, the bounds and the direction, none is cheaper, none that's as cheap takes fewer steps, and none that ties on both has a more severe grade in any cell. That's proved to follow if each cut is the largest minimum one. The flow solver in core/flow.stet isn't proved, so a proved check tests each of its cuts, and panics on a wrong one. The rules above on `repair` and `violations` rely on that check too, so a bug in the solver would stop the call, and couldn't break them.
+- Of the repairs that keep the locks, the bounds and the direction, none is cheaper, none that's as cheap takes fewer steps, and none that ties on both has a more severe grade in any cell. That's proved to follow if each cut is the largest minimum one. The flow solver in core/flow.stet and core/spread.stet isn't proved, so a proved check tests each of its cuts, and panics on a wrong one. The rules above on `repair` and `violations` rely on that check too, so a bug in the solver would stop the call, and couldn't break them.
 - A circle that's reported is really in your pairs. The library that finds it doesn't claim that, so a proved check tests it, and panics on a false one. The rule above on `Axis.partly_ordered` relies on that.
 
 ## What's only tested
 - That each call finishes, how long it takes, and that the other calls don't panic.
 - Which `InputError` a bad name or shape gets, and the names in it.
 - That the same pairs give equal axes, in any order and with any repeats.
-- Which of a cell's demands an obstacle names, and that `InBreach` has the first breach.
+- Which of several equally strict cells a breach or a failure names, which of a cell's demands an obstacle names, and that `InBreach` has the first breach.
 - That `fill_blanks` fails with the same violation or breach as `blank_ranges`.
 - The sentence that a failure prints around its names or its description.
 
-The tests compare random tables of up to 9 cells with a model that tries every repair, and those of up to 100 with a textbook minimum cut, grade for grade and at costs up to the largest. Tables with bounds get both comparisons in each direction, up to 60 cells. Fills are compared with a model that tries every grade in each blank, up to 12 cells. The tests run random edits, repairs and fills beside a plain list, and test/large.stet runs tables of 250,000 cells. test/speed.stet limits the time that `repair` and `violations` take on large tables of many shapes, and test/bounds.stet does so for a 300 × 300 table with bounds on every cell. test/fill.stet gives the filling of a nearly blank one a second.
+The tests compare random tables of up to 9 cells with a model that tries every repair, and those of up to 100 with a textbook minimum cut, grade for grade and at costs up to the largest. Tables with bounds get both comparisons in each direction, up to 60 cells. Fills are compared with a model that tries every grade in each blank, up to 12 cells. The tests run random edits, repairs and fills beside a plain list, and explain kept breaches after random edits, and test/large.stet runs tables of 250,000 cells. test/speed.stet limits the time that `repair` and `violations` take on large tables of many shapes, and test/bounds.stet does so for a 300 × 300 table with bounds on every cell. test/fill.stet gives the filling of a nearly blank one a second. The other scripts in test/ give each call 10 s, on tables that are nearly blank, have lopsided costs, have wide hierarchies or list pairs that follow from the others.
 
 ## Speed
 A repair takes one cut for each doubling of the number of grades. bench/main.stet measures times like these, and a million cells need about half a gigabyte.
@@ -171,10 +171,19 @@ A repair takes one cut for each doubling of the number of grades. bench/main.ste
 | 300 × 300 | 0.1 s | 0.2 s | 2 s |
 | 1,000 × 1,000 | under 3 s | under 10 s | about a minute |
 
-A repair with bounds takes about as long as one without, or less. Bounding every cell of a 300 × 300 table and listing its breaches takes under 0.1 s.
+The times for a few typos hold even if one way of changing a grade is free or far cheaper than the other. A long, narrow table, or one with more axes, takes up to a few times as long as a square one. A wide hierarchy of 250,000 levels takes under a second with a few grades. Pairs that follow from the others add next to nothing to a repair's time or memory.
 
-Filling a nearly blank 300 × 300 table takes about 0.02 s, and a 1,000 × 1,000 one about 0.2 s. The time grows with a partly ordered axis's pairs, to 0.7 s at 300 × 300 if both axes list every possible pair.
+A repair with bounds takes about as long as one without, or less. Bounding every cell of a 300 × 300 table and listing its breaches takes under 0.1 s, and `explain_breach` takes no longer in a large table than in a small one.
 
-A long, narrow table takes up to a few times as long as a square one. A partly ordered axis of tens of thousands of levels can be much slower, if it's made of long strands with pairs across them: 90,000 such levels, graded upside down, can take over 10 s. If it's really a grid, give it as two axes.
+Filling a nearly blank 300 × 300 table takes about 0.02 s, and a 1,000 × 1,000 one about 0.2 s.
 
-`violations` takes about as long as a repair, and then usually about a second for each million that it lists. At worst it takes a pass or two over the table for each cell that's out of line. A badly scrambled table has a quadratic number of violations, and all of them are held in memory: a random 100 × 100 table has ten million. So for a large one, look at the repair's changes instead.
+`violations` usually takes at most as long as a repair, and then up to a second for each million that it lists. A 1,000 × 1,000 table with up to 1% of its cells graded takes a second or less in all.
+
+### What's still slow
+- **A large table that's badly scrambled, with many grades,** as above. Many typos that each cost far more than their neighbors have the same effect: 1,000 typos in a million cells, at 1 up and 1,000 down, take about 10 s.
+- **Listing very many violations.** A badly scrambled table has a quadratic number, and all of them are held in memory: a random 100 × 100 table has ten million. So for a large one, look at the repair's changes instead.
+- **Listing violations along an axis of hundreds of thousands of levels,** if many cells are out of line and each reaches far, across blanks or through one very busy level. At worst it takes a few passes over the axis for each 64 such cells. One axis of a million levels with 1% of them graded takes 2 to 9 s.
+- **A partly ordered axis that's made of long strands with pairs across them.** 250,000 such levels, graded upside down with 1,000 grades, take over 10 s to repair. If it's really a grid, give it as two axes.
+- **Very many pairs that don't follow from the others,** since each is repeated for every level of the other axes. If both axes of a 300 × 300 table put each of 150 levels before each of the other 150, a repair takes 5 s and a gigabyte. A pair that does follow may count among these, if its axis has many thousands of levels and only a long run of other pairs implies it.
+- **Naming cells on axes that list every possible pair.** `breaches`, and a call that fails with an obstacle or an inconsistency, still look at each pair that you gave. That takes about 0.15 s at 300 × 300, and up to 5 s at 1,000 × 1,000.
+- **`grade_named` with very many grades,** since it looks through them in turn.
