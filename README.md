@@ -180,7 +180,7 @@ Filling a nearly blank 300 × 300 table takes about 0.02 s, and a 1,000 × 1,000
 `violations` usually takes at most as long as a repair, and then up to a second for each million that it lists. A 1,000 × 1,000 table with up to 1% of its cells graded takes a second or less in all.
 
 ### What's still slow
-- **A large table that's badly scrambled, with many grades,** as above. Many typos that each cost far more than their neighbors have the same effect: 1,000 typos in a million cells, at 1 up and 1,000 down, take about 10 s.
+- **A large table that's badly scrambled, with many grades,** as above. Many typos under lopsided costs have the same effect: 1,000 typos in a million cells, at 1 up and 1,000 down, take about 10 s.
 - **Listing very many violations.** A badly scrambled table has a quadratic number, and all of them are held in memory: a random 100 × 100 table has ten million. So for a large one, look at the repair's changes instead.
 - **Listing violations along an axis of hundreds of thousands of levels,** if many cells are out of line and each reaches far, across blanks or through one very busy level. At worst it takes a few passes over the axis for each 64 such cells. One axis of a million levels with 1% of them graded takes 2 to 9 s.
 - **A partly ordered axis that's made of long strands with pairs across them.** 250,000 such levels, graded upside down with 1,000 grades, take over 10 s to repair. If it's really a grid, give it as two axes.
