@@ -1,8 +1,5 @@
 # Notes
 
-## Open questions about the spec
-- Should `explain_breach` refuse a breach that was written by hand, or that came from a table with other axes? It checks that the bounds are set and rule out the grade, but takes the breach's word that they bind its cell, as `explain` takes a violation's that one cell is the better input. No edit can change that, and checking it would take a search of a partly ordered axis for each sentence.
-
 ## Rules that must always hold
 1. Every pair of cells in which the better input has the worse grade is listed, and no other pair is.
 2. A repaired table has no violations. It keeps every floor and ceiling and the direction that I asked for, and leaves each blank a grade that fits.

@@ -71,7 +71,7 @@ raising 2 cells costs 2
 two demands contradict each other: rare/fatal (medium) is held at or above high by its floor, and at or below medium by the repair's direction
 ```
 
-You can keep a breach while you edit the table. Once its grade is mended, or a bound that it records is changed, its sentence is "the breach at rare/fatal (high) is out of date", with the cell's present grade. The cell may be in breach of another bound by then, so call `breaches` again.
+You can keep a breach while you edit the table. Once its grade is mended, or a bound that it records is changed, its sentence is "the breach at rare/fatal (high) is out of date", with the cell's present grade. The cell may be in breach of another bound by then, so call `breaches` again. `explain_breach` is for a breach that came from this table, or from one with the same axes, and it takes any other at its word.
 
 A *demand* is a graded cell's lock, a floor, a ceiling or the repair's direction. A repair is refused if one demand holds a cell at or above some grade, and another holds that cell, or one with a worse input, below it. The `Obstacle` has the two cells as `violation.better` and `violation.worse`, which may be the same, and the `kind` and `grade` of their demands as `at_least` and `at_most`. If two locked cells contradict each other, it's such a pair.
 
