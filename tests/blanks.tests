@@ -1,5 +1,5 @@
 import monotone { BlankRange, Bound, Breach, InBreach, Inconsistent, Violation }
-import ./examples { grid, high, medium, row }
+import ./examples { grid, high, low, medium, row }
 import ./model { random_bounded_model, random_model }
 
 test "a blank lies between the graded cells before it and after it" {
@@ -16,6 +16,19 @@ test "a limit reaches across other blanks" {
 
 test "cells that can't be compared don't limit each other" {
   expect grid("..h/.../l..").blank_ranges().has(BlankRange { cell: 4, lowest: 0, highest: 2 })
+}
+
+test "each range supposes that the other blanks stay blank" {
+  var table = row("l..h")
+  expect table.blank_ranges() == [
+    BlankRange { cell: 1, lowest: low, highest: high },
+    BlankRange { cell: 2, lowest: low, highest: high },
+  ]
+
+  table.set_grade(1, high)
+  expect table.blank_ranges() == [BlankRange { cell: 2, lowest: high, highest: high }]
+  table.set_grade(2, low)
+  expect table.violations() == [Violation { better: 1, worse: 2 }]
 }
 
 expect grid("lm/mh").blank_ranges() == []

@@ -55,6 +55,15 @@ test "a blank is in breach if its bounds leave it no grade" {
     == "no grade for b (blank) fits both the floor high, set at a, and the ceiling medium, set at b"
 }
 
+test "a graded cell's sentence names both bounds if they leave it no grade" {
+  var table = row("lmh")
+  table.set_floor(0, high)
+  table.set_ceiling(2, low)
+  expect table.breaches().map(breach => breach.cell) == [0, 1, 2]
+  expect sentences(table)[1]
+    == "no grade for b (medium) fits both the floor high, set at a, and the ceiling low, set at c"
+}
+
 test "a bound doesn't bind a cell that can't be compared" {
   var table = hazards("lll")
   table.set_floor(1, high)
@@ -118,6 +127,28 @@ test "a breach that has since been mended blames no bound" {
   breach = table.breaches()[0]
   table.set_grade(0, medium)
   expect table.explain_breach(breach) == "the breach at a (medium) is out of date"
+}
+
+test "a kept breach is out of date once a bound that wasn't at fault is cleared" {
+  var table = row(".h.")
+  table.set_floor(0, low)
+  table.set_ceiling(2, medium)
+  kept = table.breaches()[0]
+  table.set_floor(0, none)
+  expect table.explain_breach(kept) == "the breach at b (high) is out of date"
+  expect sentences(table) == ["b (high) is above the ceiling medium, set at c"]
+}
+
+test "a kept breach blames whichever of its bounds the present grade breaks" {
+  var table = row(".l.")
+  table.set_floor(0, medium)
+  table.set_ceiling(2, medium)
+  kept = table.breaches()[0]
+  expect table.explain_breach(kept) == "b (low) is below the floor medium, set at a"
+  table.set_grade(1, high)
+  expect table.explain_breach(kept) == "b (high) is above the ceiling medium, set at c"
+  table.set_grade(1, none)
+  expect table.explain_breach(kept) == "the breach at b (blank) is out of date"
 }
 
 test "the breaches are the model's, and so are the violations" (seed: u64) {

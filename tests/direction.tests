@@ -1,5 +1,5 @@
-import monotone { Demand, Direction, Obstacle, StepCost, Violation }
-import ./examples { grid, high, low, medium, row }
+import monotone { Change, Demand, Direction, Obstacle, StepCost, Violation }
+import ./examples { drawn, grid, high, low, medium, numbered_axis, row }
 
 test "a repair that only raises grades adds no bounds" {
   repair = row("hll").repair(:raise_only)
@@ -19,6 +19,30 @@ test "each direction has its own answer to a ceiling" {
     description: "a (high) is held at or above high by the repair's direction, but is a better "
       + "input than c (low), which is held at or below medium by its ceiling",
   }
+}
+
+test "a floor above its cell's grade can be met only by raising" {
+  var table = row("lmh")
+  table.set_floor(0, medium)
+  expect table.repair(:lower_only) fails Obstacle(obstacle)
+    and "{obstacle}"
+      == "two demands contradict each other: a (low) is held at or above medium "
+        + "by its floor, and at or below low by the repair's direction"
+
+  raised = table.repair(:raise_only)
+  expect raised.changes == [Change { cell: 0, from: low, to: medium }] and raised.cost == 1
+}
+
+test "each direction has its own repair of a cube whose corners are swapped" {
+  axes = [numbered_axis("a", 2), numbered_axis("b", 2), numbered_axis("c", 2)]
+  table = drawn(axes, "hmmm/mmml")
+  expect table.violations().size == 13
+
+  (ordinary, raised, lowered) =
+    (table.repair(), table.repair(:raise_only), table.repair(:lower_only))
+  expect ordinary.table == drawn(axes, "mmmm/mmmm") and ordinary.cost == 2
+  expect raised.table == drawn(axes, "hhhh/hhhh") and raised.cost == 8
+  expect lowered.table == drawn(axes, "llll/llll") and lowered.cost == 8
 }
 
 test "a direction can conflict with a lock, in a table with no bounds" {

@@ -1,5 +1,5 @@
 // A pair that follows from the others can decide which of several equally strict cells is named.
-import monotone { Axis, Inconsistent, Table, Violation }
+import monotone { Axis, Change, Inconsistent, Table, Violation }
 import ./examples { drawn, high, low }
 
 // Four levels in a row, with a pair for each two.
@@ -36,6 +36,27 @@ test "a failure names the last of the equally mild cells" {
   var table = every_pair("Hhhh")
   for cell in 1..4 { table.set_ceiling(cell, low) }
   expect obstacle_cells(table) == pair
+}
+
+test "one more pair gives another axis and the same repair, but a failure names another cell" {
+  pairs: List<(Text, Text)> = [("a", "b"), ("b", "c")]
+  more: List<(Text, Text)> = [("a", "b"), ("b", "c"), ("a", "c")]
+  first = drawn([Axis.partly_ordered("level", ["a", "b", "c"], pairs)], "hll")
+  second = drawn([Axis.partly_ordered("level", ["a", "b", "c"], more)], "hll")
+  expect first.axes[0] != second.axes[0]
+  for repair in [first.repair(), second.repair()] {
+    expect repair.changes == [Change { cell: 0, from: high, to: low }] and repair.cost == 2
+  }
+
+  expect first.blank_ranges() fails Inconsistent {
+    violation: Violation { better: 0, worse: 1 },
+    ..,
+  }
+
+  expect second.blank_ranges() fails Inconsistent {
+    violation: Violation { better: 0, worse: 2 },
+    ..,
+  }
 }
 
 fn obstacle_cells(table: Table) -> Violation {

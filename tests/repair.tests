@@ -1,5 +1,9 @@
-import monotone { Change, Demand, Direction, Obstacle, StepCost, Table, Violation }
-import ./examples { grid, hazards, high, medium, numbered, numbered_axis, risk_matrix, row }
+import monotone {
+  Axis, BlankRange, Change, Demand, Direction, Obstacle, StepCost, Table, Violation,
+}
+import ./examples {
+  drawn, grid, hazards, high, low, medium, numbered, numbered_axis, risk_matrix, row,
+}
 import ./model { random_bounded_model, random_model }
 
 test "one stray cell is changed, and not the many that it contradicts" {
@@ -88,6 +92,16 @@ test "a floor raises no cell that can't be compared" {
   var table = hazards("lll")
   table.set_floor(1, high)
   expect table.repair().changes == [Change { cell: 1, from: 0, to: 2 }] and table.repair().cost == 2
+}
+
+test "a repair on one side of a diamond leaves a blank on the other its whole range" {
+  pairs: List<(Text, Text)> = [("a", "b"), ("a", "c"), ("b", "d"), ("c", "d")]
+  table = drawn([Axis.partly_ordered("level", ["a", "b", "c", "d"], pairs)], "lh.m")
+  expect table.violations() == [Violation { better: 1, worse: 3 }]
+
+  repair = table.repair()
+  expect repair.changes == [Change { cell: 3, from: medium, to: high }] and repair.cost == 1
+  expect repair.table.blank_ranges() == [BlankRange { cell: 2, lowest: low, highest: high }]
 }
 
 test "the largest costs add up exactly" {
