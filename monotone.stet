@@ -269,7 +269,9 @@ pub fn Table.violations(self) -> List<Violation> {
   claim every at in 1..result.size { result[at - 1] < result[at] }
 
   (factors, ranges) = (@factors(), @graded_ranges())
-  if violations.find_among_few(factors, @order, ranges) is some(found) { return found }
+  if violations.find_among_few(factors, @order, ranges, @grades.size) is some(found) {
+    return found
+  }
 
   // The repair with the fewest steps, whatever the costs and locks, leaves few cells to search
   // from.

@@ -62,6 +62,15 @@ pub fn grades_for(
   block_starts
 }
 
+// How many cuts `grades_for` makes.
+pub fn cut_count(grade_count: Size) -> Int {
+  var count = 0
+  while 2.pow(count) < grade_count { count += 1 }
+  count
+}
+
+expect [1, 2, 3, 4, 5, 1000].map(grade_count => cut_count(grade_count)) == [0, 1, 2, 2, 3, 10]
+
 // Keeps the part of each range that's below its threshold, or else the rest.
 fn split_ranges(order: Order, goals: [Goal], ranges: [Range], thresholds: [Int]) -> List<Range> {
   proved require goals.size == order.size

@@ -1,4 +1,5 @@
 // Lists the pairs of cells whose ranges contradict each other.
+import ./cheapest
 import ./limits { Range, Violation, is_clash, mirrored }
 import ./order { Order, follow, leads_on, leads_one_further, link_leads, rises_along }
 import ./product { is_product }
@@ -6,6 +7,9 @@ import ./sweep
 
 // Finding a trend and searching by it take at least this many of a sweep's steps for each link.
 const least_search_cost = 200
+
+// Each cut that the trend needs after its first takes at least this many more for each cell.
+const least_cut_cost = 36
 
 // A search takes about this many of a sweep's steps to follow a link.
 const search_step_cost = 16
@@ -15,7 +19,12 @@ const least_budget = 8
 
 // Returns each pair once, in order, or none if that would take longer than `find_all`. It's quick
 // if few cells have a grade, however far apart they are, or if few are above a worse cell.
-pub fn find_among_few(factors: [Order], order: Order, ranges: [Range]) -> List<Violation>? {
+pub fn find_among_few(
+  factors: [Order],
+  order: Order,
+  ranges: [Range],
+  grade_count: Size,
+) -> List<Violation>? {
   proved require is_product(factors, order) and ranges.size == order.size
   claim if result is some(pairs) { are_all_clashes(order, ranges, pairs) }
 
@@ -29,7 +38,10 @@ pub fn find_among_few(factors: [Order], order: Order, ranges: [Range]) -> List<V
   }
 
   cost = i128(starts.size / sweep.batch_size) * sweep.batch_cost(factors, ranges)
-  if cost > least_search_cost * order.links.size { return none }
+  later_cuts = max(cheapest.cut_count(grade_count) - 1, 0)
+  if cost > least_search_cost * order.links.size + least_cut_cost * later_cuts * order.size {
+    return none
+  }
 
   in_order(sweep.find_from(factors, proof_only(order), ranges, starts))
 }
