@@ -9,14 +9,14 @@ import ./names { are_distinct }
 pub type Axis {
   pub readonly name: Text,
   pub readonly levels: List<Text>,
-  // `order` has a link for each pair that was given, and `reduced` lacks those that follow from
-  // the others.
-  internal readonly order: Order,
+  // These are the same order. `as_given` has a link for each pair that was given, and `reduced`
+  // lacks those that follow from the others. orders.stet says why a table needs both.
+  internal readonly as_given: Order,
   internal readonly reduced: Order,
   positions: Map<Text, Size>,
 }
-  claim @order.size == @levels.size and @levels.size > 0
-  claim @reduced.is_same_as(@order)
+  claim @as_given.size == @levels.size and @levels.size > 0
+  claim @reduced.is_same_as(@as_given)
   claim every a in 0..@levels.size {
     every b in 0..a { @levels[a] != @levels[b] }
   }
@@ -41,7 +41,7 @@ pub fn Axis.ordered(name: Str, levels: [Text]) -> Axis fails InputError {
   if names.first_repeat(levels) is some(level) { fail :repeated_level(name, level) }
 
   order = Order.chain(levels.size)
-  Axis { name, levels, order, reduced: order, positions: names.positions_of(levels) }
+  Axis { name, levels, as_given: order, reduced: order, positions: names.positions_of(levels) }
 }
 
 // An axis on which only some levels can be compared. Each pair is a better level and then a worse
@@ -90,8 +90,8 @@ pub fn Axis.partly_ordered(name: Str, levels: [Text], pairs: [(Text, Text)]) -> 
   }
 
   links.sort_by(link => ranks[link.better])
-  axis.order = Order.of_links(levels.size, links)
-  axis.reduced = axis.order.reduced()
+  axis.as_given = Order.of_links(levels.size, links)
+  axis.reduced = axis.as_given.reduced()
   axis
 }
 
@@ -190,7 +190,7 @@ pub spec fn after(at: Int, size: Int) -> Int {
 }
 
 // Whether level `a` is directly before `b`.
-pub spec fn Axis.is_paired(self, a: Int, b: Int) -> Bool { @order.has_link(a, b) }
+pub spec fn Axis.is_paired(self, a: Int, b: Int) -> Bool { @as_given.has_link(a, b) }
 
 // Whether level `a` is `b`, or a run of such pairs leads from it to `b`.
-pub spec fn Axis.is_no_worse(self, a: Int, b: Int) -> Bool { @order.leads(a, b) }
+pub spec fn Axis.is_no_worse(self, a: Int, b: Int) -> Bool { @as_given.leads(a, b) }

@@ -14,7 +14,7 @@ test "an axis needs levels, each with its own name" {
 test "a partly ordered axis keeps its levels as listed, and puts its links best first" {
   site = Axis.partly_ordered("site", ["rig", "office", "lab"], [("lab", "rig"), ("office", "lab")])
   expect site.levels == ["rig", "office", "lab"]
-  expect site.order.links == [Link { better: 1, worse: 2 }, Link { better: 2, worse: 0 }]
+  expect site.as_given.links == [Link { better: 1, worse: 2 }, Link { better: 2, worse: 0 }]
 }
 
 test "a pair has to name two of the axis's levels" {
@@ -30,7 +30,7 @@ test "an order can't go in a circle" {
   ) fails :circular_order("site", ["b", "c"])
 }
 
-expect Axis.partly_ordered("site", ["a"], [("a", "a")]).order.links == []
+expect Axis.partly_ordered("site", ["a"], [("a", "a")]).as_given.links == []
 
 test "repeating a pair changes nothing" {
   once = Axis.partly_ordered("site", ["lab", "rig"], [("lab", "rig")])

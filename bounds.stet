@@ -58,9 +58,7 @@ pub fn Table.breaches(self) -> List<Breach> {
   // A missing bound lies outside the grades, so that it loses even to one that rules nothing out.
   ranges =
     @cells.map(cell => Range { low: cell.floor else -1, high: cell.ceiling else @grades.size })
-  factors = @factors_as_given()
-  floors = naming.floor_cells(factors, @order, ranges)
-  ceilings = naming.ceiling_cells(factors, @order, ranges)
+  (floor_setters, ceiling_setters) = @setters_to_name(ranges)
 
   var breaches = List<Breach>()
   for cell in 0..@cells.size {
@@ -70,8 +68,8 @@ pub fn Table.breaches(self) -> List<Breach> {
 
     breach = Breach {
       cell,
-      floor: bound_of(@cells[floors[cell]].floor, floors[cell]),
-      ceiling: bound_of(@cells[ceilings[cell]].ceiling, ceilings[cell]),
+      floor: bound_of(@cells[floor_setters[cell]].floor, floor_setters[cell]),
+      ceiling: bound_of(@cells[ceiling_setters[cell]].ceiling, ceiling_setters[cell]),
     }
 
     proof fault_is_a_breach(self, breach)

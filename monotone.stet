@@ -11,6 +11,7 @@ part bounds
 part fill
 part meaning
 part obstacle
+part orders
 part proofs/bounds
 part proofs/fill
 part proofs/monotone
@@ -21,7 +22,6 @@ import ./axis as axis_module
 import ./core/cheapest { Goal, cell_cost, is_preferred, is_within, total_cost }
 import ./core/cut { Numbers }
 import ./core/limits { Range, has_no_clash, is_clash, is_tightened }
-import ./core/naming
 import ./core/order { Order, leads_on, link_leads, rises_along }
 import ./core/product { all_lead, is_product, size_of_all }
 import ./core/violations
@@ -126,15 +126,6 @@ fn cell_count(axes: [Axis]) -> Int? {
   for axis in axes { count = try count.checked_mul(axis.levels.size) }
 
   count
-}
-
-fn order_of(axes: [Axis]) -> Order {
-  claim is_order_of(axes, result)
-
-  var order = Order.chain(1)
-  for axis in axes { order = order.times(axis.reduced.with_shortcuts()) }
-
-  order
 }
 
 // The number of the cell that has these levels, one for each axis.
@@ -255,8 +246,7 @@ pub fn Table.is_consistent(self) -> Bool {
   claim result == @is_consistent_with(@grading())
 
   proof clashes_are_inconsistencies(self, @grading(), @bounded_ranges())
-  _ = limits.tighten(@order, @bounded_ranges()) catch _ { return false }
-  true
+  limits.first_clash(@order, @bounded_ranges()) is none
 }
 
 // Every pair of cells in which the better input has the more severe grade, whether or not they're
@@ -308,9 +298,8 @@ pub fn Table.blank_ranges(self) -> List<BlankRange> fails Inconsistent | InBreac
 
   proof clashes_are_violations(self, @grading(), @graded_ranges())
   proof clashes_are_inconsistencies(self, @grading(), @bounded_ranges())
-  ranges = limits.tighten(@order, @bounded_ranges()) catch _ {
-    _ = limits.tighten(@order, @graded_ranges()) catch clash {
-      violation = @clash_to_name(@graded_ranges(), clash)
+  ranges = limits.tighten(@order, @bounded_ranges()) else {
+    if @clash_to_name(@graded_ranges()) is some(violation) {
       fail Inconsistent { violation, description: @explain(violation) }
     }
 
@@ -337,34 +326,6 @@ pub fn Table.blank_ranges(self) -> List<BlankRange> fails Inconsistent | InBreac
   }
 
   blanks
-}
-
-// The orders of the axes.
-fn Table.factors(self) -> List<Order> {
-  claim is_product(result, @order)
-
-  factors = @axes.map(axis => axis.reduced)
-  proof axes_are_factors(@axes, factors)
-  factors
-}
-
-// The same, with a link for each pair that was given. These decide which cell is named, of several
-// that are equally strict.
-fn Table.factors_as_given(self) -> List<Order> {
-  claim is_product(result, @order)
-
-  factors = @axes.map(axis => axis.order.with_shortcuts())
-  proof axes_are_factors(@axes, factors)
-  factors
-}
-
-// The clash to tell the caller of, which has the same better cell.
-fn Table.clash_to_name(self, ranges: [Range], clash: Violation) -> Violation {
-  proved require ranges.size == @cells.size and is_clash(@order, ranges, clash.better, clash.worse)
-  claim is_clash(@order, ranges, result.better, result.worse)
-
-  ceilings = naming.ceiling_cells(@factors_as_given(), @order, ranges)
-  Violation { better: clash.better, worse: ceilings[clash.better] }
 }
 
 // Pins every graded cell to its grade.

@@ -51,15 +51,14 @@ fn Cell.at_most(self, direction: Direction) -> Demand? {
   Demand { kind: :ceiling, grade: try @ceiling }
 }
 
-// The obstacle for two cells whose demanded ranges clash, unless two locks contradict each other.
-fn Table.obstacle_for(self, clash: Violation, direction: Direction) -> Obstacle {
-  proved require is_clash(@order, @demanded_ranges(direction), clash.better, clash.worse)
+// Two demands that conflict, which are two locks if any contradict each other.
+fn Table.obstacle(self, direction: Direction) -> Obstacle {
+  proved require not has_no_clash(@order, @demanded_ranges(direction))
   claim @is_obstacle(result, direction)
 
   locks = @locked_ranges()
   proof clashes_are_violations(self, @locked_grading(), locks)
-  _ = limits.tighten(@order, locks) catch lock_clash {
-    violation = @clash_to_name(locks, lock_clash)
+  if @clash_to_name(locks) is some(violation) {
     return Obstacle {
       violation,
       at_least: Demand { kind: :lock, grade: locks[violation.better].low },
@@ -68,7 +67,7 @@ fn Table.obstacle_for(self, clash: Violation, direction: Direction) -> Obstacle 
     }
   }
 
-  violation = @clash_to_name(@demanded_ranges(direction), clash)
+  violation = @clash_to_name(@demanded_ranges(direction)) else panic("two demands conflict")
   at_least =
     @cells[violation.better].at_least(direction) else panic("only a demand narrows a range")
   at_most = @cells[violation.worse].at_most(direction) else panic("only a demand narrows a range")

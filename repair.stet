@@ -50,10 +50,10 @@ pub fn Table.repair(self, direction: Direction = :either_way) -> Repair fails Ob
     succeeds and identical(result.table, self) and result.cost == 0 and result.changes == []
   }
 
-  ranges = limits.tighten(@order, @demanded_ranges(direction)) catch clash {
+  ranges = limits.tighten(@order, @demanded_ranges(direction)) else {
     prove every rival: List<Size?> { not @is_repair(rival, direction) }
 
-    fail @obstacle_for(clash, direction)
+    fail @obstacle(direction)
   }
 
   prove every other: Obstacle { not @is_conflict(other, direction) }

@@ -1,6 +1,11 @@
 // Works out what limits on some cells mean for the others. A cell that's pinned to a grade has a
 // range of just that grade, and a free cell has the range of all grades.
-import ./order { Order, leads_on, link_leads, rises_along }
+
+part proofs/strictest
+part strictest
+
+import ./order { Link, Order, leads_on, link_leads, rises_along }
+import ./product { is_product, size_of_all, step_leads }
 
 // The grades from `low` to `high`, including both.
 pub data Range { low: Int, high: Int }
@@ -10,28 +15,36 @@ pub data Violation { better: Size, worse: Size }
 
 Violation is Ordered
 
-// Narrows each range to the grades that its cell can have in a consistent table. If there's no such
-// table, it fails with two cells whose ranges rule one out.
-pub fn tighten(order: Order, ranges: [Range]) -> List<Range> fails Violation {
+// The first cell whose `low` is above the `high` of itself or a cell after it, and the one of those
+// with the lowest `high`. `tie_breakers` is as in strictest.stet.
+pub fn first_clash(order: Order, ranges: [Range], tie_breakers: [Order] = []) -> Violation? {
+  proved require ranges.size == order.size and can_break_ties(tie_breakers, order)
+  claim result is not some(pair) or is_clash(order, ranges, pair.better, pair.worse)
+  claim (result is none) == has_no_clash(order, ranges)
+
+  clash_among(ranges, strictest_after(order, ranges, tie_breakers))
+}
+
+// Narrows each range to the grades that its cell can have in a consistent table. It returns none if
+// two ranges clash, so that there's no such table.
+pub fn tighten(order: Order, ranges: [Range]) -> List<Range>? {
   proved require ranges.size == order.size
-  claim if fails pair { is_clash(order, ranges, pair.better, pair.worse) }
-  claim if succeeds { has_no_clash(order, ranges) and is_tight(order, result) }
-  claim if succeeds {
-    every cell in 0..order.size { is_tightened(order, ranges, cell, result[cell]) }
+  claim (result is not none) == has_no_clash(order, ranges)
+  claim if result is some(tight) {
+    is_tight(order, tight)
+      and every cell in 0..order.size { is_tightened(order, ranges, cell, tight[cell]) }
   }
 
-  ceilings = ceiling_cells(order, ranges)
-  for better, worse in ceilings {
-    if ranges[better].low > ranges[worse].high { fail Violation { better, worse } }
-  }
+  after = strictest_after(order, ranges)
+  if clash_among(ranges, after) is not none { return none }
 
-  floors = floor_cells(order, ranges)
-  prove every cell in 0..order.size { ranges[floors[cell]].low <= ranges[ceilings[cell]].high } by {
-    leads_on(order, floors[cell], cell, ceilings[cell])
+  before = strictest_before(order, ranges)
+  prove every cell in 0..order.size { ranges[before[cell]].low <= ranges[after[cell]].high } by {
+    leads_on(order, before[cell], cell, after[cell])
   }
 
   tight = List.filled_by(order.size, cell => {
-    Range { low: ranges[floors[cell]].low, high: ranges[ceilings[cell]].high }
+    Range { low: ranges[before[cell]].low, high: ranges[after[cell]].high }
   })
 
   prove every link in order.links {
@@ -44,62 +57,39 @@ pub fn tighten(order: Order, ranges: [Range]) -> List<Range> fails Violation {
   tight
 }
 
-// For each cell, the one with the highest `low` among itself and the cells before it.
-fn floor_cells(order: Order, ranges: [Range]) -> List<Size> {
+// For each cell, the lowest `high` among itself and the cells after it.
+pub fn lowest_highs(order: Order, ranges: [Range]) -> List<Int> {
   proved require ranges.size == order.size
-  claim are_floors(order, ranges, result)
+  claim order.is_rising(result) and every cell, range in ranges { result[cell] <= range.high }
 
-  ceiling_cells(order.reversed(), mirrored(ranges))
-}
-
-// For each cell, the one with the lowest `high` among itself and the cells after it.
-pub fn ceiling_cells(order: Order, ranges: [Range]) -> List<Size> {
-  proved require ranges.size == order.size
-  claim are_ceilings(order, ranges, result)
-
-  improved_ceilings(order, ranges, List.filled_by(order.size, cell => Size(cell)))
-}
-
-// The same, given a guess for each cell, which is kept unless another cell has a lower `high`.
-pub fn improved_ceilings(order: Order, ranges: [Range], take ceilings: List<Size>) -> List<Size> {
-  proved require ranges.size == order.size and are_guesses(order, ranges, ceilings)
-  claim are_ceilings(order, ranges, result)
-
-  // Given how an Order lists its links, the second pass finds nothing left to do.
-  loop {
-    invariant are_guesses(order, ranges, ceilings)
-
-    var is_settled = true
-    for at, link in reverse order.links {
-      invariant if is_settled {
-        every done in order.links[at..] {
-          ranges[ceilings[done.better]].high <= ranges[ceilings[done.worse]].high
-        }
-      }
-
-      if ranges[ceilings[link.worse]].high < ranges[ceilings[link.better]].high {
-        proof link_leads(order, link.better, link.worse)
-        proof leads_on(order, link.better, link.worse, ceilings[link.worse])
-        ceilings[link.better] = ceilings[link.worse]
-        is_settled = false
-      }
-    }
-
-    if is_settled { break }
+  after = strictest_after(order, ranges)
+  highs = after.map(cell => ranges[cell].high)
+  prove every link in order.links { highs[link.better] <= highs[link.worse] } by {
+    leads_on(order, link.better, link.worse, after[link.worse])
   }
 
-  prove every cell, ceiling in ceilings {
-    every other in 0..order.size {
-      if order.leads(cell, other) { ranges[ceiling].high <= ranges[other].high }
-    }
-  } by {
-    rises_along(order, ceilings.map(at => ranges[at].high), cell, other)
-  }
-
-  ceilings
+  highs
 }
 
-// Negates the grades. Together with a reversed order, that turns floors into ceilings.
+// The first cell that clashes with the one that `after` gives for it.
+fn clash_among(ranges: [Range], after: [Size]) -> Violation? {
+  proved require after.size == ranges.size and every cell in after { cell < ranges.size }
+  claim if result is some(pair) {
+    pair.better < after.size
+      and pair.worse == after[pair.better]
+      and ranges[pair.better].low > ranges[pair.worse].high
+  } else {
+    every better, worse in after { ranges[better].low <= ranges[worse].high }
+  }
+
+  for better, worse in after {
+    if ranges[better].low > ranges[worse].high { return Violation { better, worse } }
+  }
+
+  none
+}
+
+// Negates the grades. Together with a reversed order, that turns lows into highs.
 pub fn mirrored(ranges: [Range]) -> List<Range> {
   ranges.map(range => Range { low: -range.high, high: -range.low })
 }
@@ -140,35 +130,4 @@ pub spec fn is_tightened(order: Order, ranges: [Range], cell: Int, tight: Range)
       if order.leads(cell, other) { tight.high <= range.high }
     })
     and (any other, range in ranges { order.leads(cell, other) and range.high == tight.high })
-}
-
-// Whether each cell has a target, which is itself or comes after it.
-pub spec fn points_ahead(order: Order, targets: [Size]) -> Bool {
-  targets.size == order.size
-    and every cell, target in targets { target < order.size and order.leads(cell, target) }
-}
-
-// Whether each cell also has a target whose `high` is no higher than its own.
-pub spec fn are_guesses(order: Order, ranges: [Range], targets: [Size]) -> Bool {
-  ranges.size == order.size
-    and points_ahead(order, targets)
-    and every cell, target in targets { ranges[target].high <= ranges[cell].high }
-}
-
-// Whether each cell has the one with the lowest `high` among itself and the cells after it.
-pub spec fn are_ceilings(order: Order, ranges: [Range], ceilings: [Size]) -> Bool {
-  ranges.size == order.size and points_ahead(order, ceilings) and every cell, ceiling in ceilings {
-    every other in 0..order.size {
-      if order.leads(cell, other) { ranges[ceiling].high <= ranges[other].high }
-    }
-  }
-}
-
-// Whether each cell has the one with the highest `low` among itself and the cells before it.
-pub spec fn are_floors(order: Order, ranges: [Range], floors: [Size]) -> Bool {
-  ranges.size == order.size and floors.size == order.size and every cell, floor in floors {
-    floor < order.size and order.leads(floor, cell) and every other in 0..order.size {
-      if order.leads(other, cell) { ranges[other].low <= ranges[floor].low }
-    }
-  }
 }

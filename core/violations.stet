@@ -1,7 +1,7 @@
 // Lists the pairs of cells whose ranges contradict each other.
 import ./cheapest
 import ./limits { Range, Violation, is_clash, mirrored }
-import ./order { Order, follow, leads_on, leads_one_further, link_leads, rises_along }
+import ./order { Order, follow, leads_one_further, link_leads, rises_along }
 import ./product { is_product }
 import ./sweep
 
@@ -28,9 +28,9 @@ pub fn find_among_few(
   proved require is_product(factors, order) and ranges.size == order.size
   claim if result is some(pairs) { are_all_clashes(order, ranges, pairs) }
 
-  ceilings = ceilings_of(order, ranges)
+  lowest_highs = limits.lowest_highs(order, ranges)
   cells = List.filled_by(order.size, cell => Size(cell))
-  starts = cells.filter(cell => ranges[cell].low > ceilings[cell])
+  starts = cells.filter(cell => ranges[cell].low > lowest_highs[cell])
   prove every pair: Violation {
     if is_clash(order, ranges, pair.better, pair.worse) { starts.has(pair.better) }
   } by {
@@ -143,8 +143,8 @@ fn Search.new(
   claim identical(result.order, old order) and result.trend == old trend
 
   successors = order.successors()
-  ceilings = ceilings_of(order, ranges)
-  bounds = List.filled_by(order.size, cell => max(ceilings[cell], trend[cell]))
+  lowest_highs = limits.lowest_highs(order, ranges)
+  bounds = List.filled_by(order.size, cell => max(lowest_highs[cell], trend[cell]))
   budget = least_budget + sweep.batch_cost(factors, ranges) / sweep.batch_size / search_step_cost
   var reaches = List.filled(order.size, Size(0))
   for cell, range in ranges {
@@ -197,7 +197,7 @@ fn Search.find_from(self, ranges: [Range], is_due: [Bool]) -> List<Violation> {
     }
   }
 
-  ceilings = ceilings_of(@order, ranges)
+  lowest_highs = limits.lowest_highs(@order, ranges)
   var found = List<Violation>(), far_reaching = List<Size>()
   for better, range in ranges {
     // Each pair that's been found is a clash, and each clash so far is found or left to the sweep.
@@ -216,7 +216,7 @@ fn Search.find_from(self, ranges: [Range], is_due: [Bool]) -> List<Violation> {
     region = region_under(
       proof_only(@order),
       @successors,
-      ceilings,
+      lowest_highs,
       better,
       range.low,
       @budget,
@@ -237,38 +237,24 @@ fn Search.find_from(self, ranges: [Range], is_due: [Bool]) -> List<Violation> {
   found
 }
 
-// For each cell, the lowest `high` among itself and the cells after it.
-fn ceilings_of(order: Order, ranges: [Range]) -> List<Int> {
-  proved require ranges.size == order.size
-  claim order.is_rising(result) and every cell, range in ranges { result[cell] <= range.high }
-
-  ceiling_cells = limits.ceiling_cells(order, ranges)
-  ceilings = ceiling_cells.map(cell => ranges[cell].high)
-  prove every link in order.links { ceilings[link.better] <= ceilings[link.worse] } by {
-    leads_on(order, link.better, link.worse, ceiling_cells[link.worse])
-  }
-
-  ceilings
-}
-
-// Finds `start` and the cells after it whose ceilings are below a grade. A cell with a higher
-// ceiling has nothing milder after it, so the search doesn't go through it. It returns none if it
-// would have to look at more links than its budget.
+// Finds `start` and the cells after it whose `lowest_highs` are below a grade. Any other cell has
+// nothing milder after it, so the search doesn't go through it. It returns none if it would have to
+// look at more links than its budget.
 fn region_under(
   order: ProofOnly<Order>,
   successors: [List<Size>],
-  ceilings: [Int],
+  lowest_highs: [Int],
   start: Size,
   grade: Int,
   budget: Int,
 ) -> Set<Size>? {
   proved require order.has_successors(successors)
-    and order.is_rising(ceilings)
+    and order.is_rising(lowest_highs)
     and start < order.size
   claim if result is some(found) {
     (every cell in found { cell < order.size and order.leads(start, cell) })
       and every cell in 0..order.size {
-        if order.leads(start, cell) and ceilings[cell] < grade { found.has(cell) }
+        if order.leads(start, cell) and lowest_highs[cell] < grade { found.has(cell) }
       }
   }
 
@@ -277,7 +263,9 @@ fn region_under(
     invariant region.has(start) and every seen in pending { region.has(seen) }
     invariant every seen in region { seen < order.size and order.leads(start, seen) }
     invariant every link in order.links {
-      if region.has(link.better) and not pending.has(link.better) and ceilings[link.worse] < grade {
+      if region.has(link.better)
+          and not pending.has(link.better)
+          and lowest_highs[link.worse] < grade {
         region.has(link.worse)
       }
     }
@@ -294,28 +282,28 @@ fn region_under(
         if link.better != cell
             and region.has(link.better)
             and not pending.has(link.better)
-            and ceilings[link.worse] < grade {
+            and lowest_highs[link.worse] < grade {
           region.has(link.worse)
         }
       }
 
       invariant every seen in successors[cell][..done] {
-        if ceilings[seen] < grade { region.has(seen) }
+        if lowest_highs[seen] < grade { region.has(seen) }
       }
 
       proof leads_one_further(order, start, cell, next)
-      if ceilings[next] < grade and region.add(next) { pending.push(next) }
+      if lowest_highs[next] < grade and region.add(next) { pending.push(next) }
     }
   }
 
   prove every cell in 0..order.size {
-    if order.leads(start, cell) and ceilings[cell] < grade { region.has(cell) }
+    if order.leads(start, cell) and lowest_highs[cell] < grade { region.has(cell) }
   } by {
     follow(
       order,
       start,
       cell,
-      at => 0 <= at < ceilings.size and (ceilings[at] >= grade or region.has(at)),
+      at => 0 <= at < lowest_highs.size and (lowest_highs[at] >= grade or region.has(at)),
     )
   }
 

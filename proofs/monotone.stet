@@ -30,7 +30,8 @@ spec fn is_order_of(axes: [Axis], order: Order) -> Bool {
 }
 
 proof fn axes_are_factors(axes: [Axis], factors: [Order]) {
-  require factors.size == axes.size, every at, axis in axes { factors[at].is_same_as(axis.order) }
+  require factors.size == axes.size,
+    every at, axis in axes { factors[at].is_same_as(axis.as_given) }
   decreases axes.size
   claim size_of_all(factors) == size_of(axes)
   claim every a in 0..size_of(axes) {

@@ -1,7 +1,6 @@
 import random
-import ./order { Link }
 
-test "the cells are those that the factors' product gives, whatever links the order has" (
+test "the strictest cells are those that the factors' product gives, whatever the order's links" (
   seed: u64,
 ) {
   var rng = random.new(seed), factors = List<Order>()
@@ -20,7 +19,7 @@ test "the cells are those that the factors' product gives, whatever links the or
   }
 
   ranges = List.filled_by(whole.size, _ => Range { low: rng.below(3), high: rng.below(3) })
-  expect ceiling_cells(factors, other, ranges) == limits.ceiling_cells(whole, ranges)
-  expect floor_cells(factors, other, ranges)
-    == limits.ceiling_cells(whole.reversed(), mirrored(ranges))
+  expect strictest_after(other, ranges, factors) == strictest_after(whole, ranges)
+  expect strictest_before(other, ranges, factors)
+    == strictest_after(whole.reversed(), mirrored(ranges))
 }
