@@ -258,17 +258,7 @@ pub fn Table.violations(self) -> List<Violation> {
 
   claim every at in 1..result.size { result[at - 1] < result[at] }
 
-  (factors, ranges) = (@factors(), @graded_ranges())
-  if violations.find_among_few(factors, @order, ranges, @grades.size) is some(found) {
-    return found
-  }
-
-  // The repair with the fewest steps, whatever the costs and locks, leaves few cells to search
-  // from.
-  goals = @cells.map(cell => goal_for(cell, scale: 0))
-  unpinned = List.filled(@cells.size, range_for(none, @grades.size))
-  trend = cheapest.grades_for(@order, goals, unpinned, @grades.size)
-  violations.find_all(factors, @order, ranges, trend)
+  violations.list(@factors(), @order, @graded_ranges(), @grades.size)
 }
 
 // The range of each blank cell, in the order of the cells. Each range supposes that the other

@@ -6,17 +6,8 @@ import ./product { all_lead, is_product }
 
 pub const batch_size = 64
 
-// Finding a cell's number in a factor, and the mask there, takes about this many steps.
-const lookup_cost = 4
-
 // A cell that may be the worse one of a violation.
-data Target { cell: Size, high: Int }
-
-// About how many steps each batch takes, where a step is the time to follow a link.
-pub fn batch_cost(factors: [Order], ranges: [Range]) -> Int {
-  factors.sum(factor => factor.size + 2 * factor.links.size)
-    + lookup_cost * targets_in(ranges).size * factors.size
-}
+pub data Target { cell: Size, high: Int }
 
 // The violations whose better cell is one of `starts`.
 pub fn find_from(
@@ -55,7 +46,8 @@ pub fn find_from(
   found
 }
 
-fn targets_in(ranges: [Range]) -> List<Target> {
+// The cells that are milder than some other.
+pub fn targets_in(ranges: [Range]) -> List<Target> {
   claim are_targets(ranges, result)
 
   highest = ranges.map(range => range.low).max() else return []

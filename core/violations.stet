@@ -1,107 +1,62 @@
-// Lists the pairs of cells whose ranges contradict each other.
-import ./cheapest
-import ./limits { Range, Violation, is_clash, mirrored }
-import ./order { Order, follow, leads_one_further, link_leads, rises_along }
+// Lists the pairs of cells whose ranges contradict each other. There are two ways to find them,
+// sweep.stet and search.stet, which differ only in speed. estimates.stet says which to take.
+import ./cheapest { Goal }
+import ./estimates
+import ./limits { Range, Violation, is_clash }
+import ./order { Order }
 import ./product { is_product }
+import ./search
 import ./sweep
 
-// Finding a trend and searching by it take at least this many of a sweep's steps for each link.
-const least_search_cost = 200
+// Returns each pair once, in order. A graded cell's range is just its grade, and a blank's has all
+// of the grades.
+pub fn list(factors: [Order], order: Order, ranges: [Range], grade_count: Size) -> List<Violation> {
+  proved require is_product(factors, order) and ranges.size == order.size and grade_count > 0
+  claim are_all_clashes(order, ranges, result)
 
-// Each cut that the trend needs after its first takes at least this many more for each cell.
-const least_cut_cost = 36
+  starts = better_cells(order, ranges)
+  in_order(
+    if estimates.is_sweep_quicker(factors, order, ranges, starts.size, grade_count) {
+      sweep.find_from(factors, proof_only(order), ranges, starts)
+    } else {
+      search.find_all(factors, order, ranges, trend_of(order, ranges, grade_count))
+    }
+  )
+}
 
-// A search takes about this many of a sweep's steps to follow a link.
-const search_step_cost = 16
-
-// Even in a small table, a search gets to look at its cell's neighborhood.
-const least_budget = 8
-
-// Returns each pair once, in order, or none if that would take longer than `find_all`. It's quick
-// if few cells have a grade, however far apart they are, or if few are above a worse cell.
-pub fn find_among_few(
-  factors: [Order],
-  order: Order,
-  ranges: [Range],
-  grade_count: Size,
-) -> List<Violation>? {
-  proved require is_product(factors, order) and ranges.size == order.size
-  claim if result is some(pairs) { are_all_clashes(order, ranges, pairs) }
+// The cells that are the better one of some pair.
+fn better_cells(order: Order, ranges: [Range]) -> List<Size> {
+  proved require ranges.size == order.size
+  claim every cell in result { cell < order.size }
+  claim every pair: Violation {
+    if is_clash(order, ranges, pair.better, pair.worse) { result.has(pair.better) }
+  }
 
   lowest_highs = limits.lowest_highs(order, ranges)
   cells = List.filled_by(order.size, cell => Size(cell))
-  starts = cells.filter(cell => ranges[cell].low > lowest_highs[cell])
+  better = cells.filter(cell => ranges[cell].low > lowest_highs[cell])
   prove every pair: Violation {
-    if is_clash(order, ranges, pair.better, pair.worse) { starts.has(pair.better) }
+    if is_clash(order, ranges, pair.better, pair.worse) { better.has(pair.better) }
   } by {
     prove cells[pair.better] == pair.better
   }
 
-  cost = i128(starts.size / sweep.batch_size) * sweep.batch_cost(factors, ranges)
-  later_cuts = max(cheapest.cut_count(grade_count) - 1, 0)
-  if cost > least_search_cost * order.links.size + least_cut_cost * later_cuts * order.size {
-    return none
-  }
-
-  in_order(sweep.find_from(factors, proof_only(order), ranges, starts))
+  better
 }
 
-// Returns each pair once, in order.
-//
-// `trend` is any consistent grading. In every violation, the better cell is above the trend or the
-// worse cell is below it, so only those cells need a search. Searching from every cell would take
-// quadratic time for a single typo in the table's last corner.
-//
-// That typo would still draw the search from each small slip across the whole table. So the cells
-// that reach farthest go first, and are then set aside.
-pub fn find_all(factors: [Order], order: Order, ranges: [Range], trend: [Int]) -> List<Violation> {
-  proved require is_product(factors, order) and ranges.size == order.size and order.is_rising(trend)
-  claim are_all_clashes(order, ranges, result)
+// The consistent grades that are the fewest steps from the graded cells' own. Any consistent grades
+// would do for a search, but these leave it few cells to start from.
+fn trend_of(order: Order, ranges: [Range], grade_count: Size) -> List<Int> {
+  proved require ranges.size == order.size and grade_count > 0
+  claim order.is_rising(result)
 
-  // A cell that's too mild is too severe when the order and the grades are both upside down.
-  too_severe = Search.new(factors, order, ranges, trend)
-  too_mild = Search.new(
-    product.reversed(factors),
-    order.reversed(),
-    mirrored(ranges),
-    trend.map(grade => -grade),
-  )
+  goals = ranges.map(range => {
+    step_cost: i128 = if range.low == range.high { 1 } else { 0 }
+    Goal { grade: range.low, up: step_cost, down: step_cost }
+  })
 
-  var found = List<Violation>(), left = copy ranges, least_reach = order.size
-  loop {
-    invariant is_widening(ranges, left)
-    invariant every pair in found { is_clash(order, ranges, pair.better, pair.worse) }
-    invariant every pair: Violation {
-      if is_clash(order, ranges, pair.better, pair.worse) {
-        found.has(pair) or is_clash(order, left, pair.better, pair.worse)
-      }
-    }
-
-    least_reach /= 8
-    found.append(too_severe.set_aside(edit left, least_reach))
-
-    spec between = left
-    var upside_down = mirrored(left)
-    backward = too_mild.set_aside(edit upside_down, least_reach)
-    left = mirrored(upside_down)
-    prove every pair: Violation {
-      if is_clash(order, between, pair.better, pair.worse) {
-        backward.has(swapped(pair)) or is_clash(order, left, pair.better, pair.worse)
-      }
-    }
-
-    found.append(backward.map(swapped))
-    if least_reach == 0 { break }
-  }
-
-  // Every range now includes the trend, so no clash is left.
-  prove every pair: Violation { not is_clash(order, left, pair.better, pair.worse) } by {
-    if is_clash(order, left, pair.better, pair.worse) {
-      rises_along(order, trend, pair.better, pair.worse)
-    }
-  }
-
-  in_order(found)
+  unlimited = List.filled(order.size, Range { low: 0, high: grade_count - 1 })
+  cheapest.grades_for(order, goals, unlimited, grade_count)
 }
 
 fn in_order(take pairs: List<Violation>) -> List<Violation> {
@@ -111,210 +66,6 @@ fn in_order(take pairs: List<Violation>) -> List<Violation> {
   pairs.sort()
   pairs.dedup()
   pairs
-}
-
-fn swapped(pair: Violation) -> Violation { Violation { better: pair.worse, worse: pair.better } }
-
-// Finds the violations whose better cell is above the trend.
-type Search {
-  factors: List<Order>,
-  order: Order,
-  trend: List<Int>,
-  successors: List<List<Size>>,
-
-  // How many links a search may look at before it leaves its cell to a sweep, which would be
-  // quicker.
-  budget: Int,
-
-  // How many cells the search from each would visit if no other cell were below the trend, or the
-  // number of all cells if it would give up. Only speed depends on these.
-  reaches: List<Size>,
-}
-  claim is_product(@factors, @order)
-  claim @order.is_rising(@trend) and @order.has_successors(@successors)
-
-fn Search.new(
-  take factors: List<Order>,
-  take order: Order,
-  ranges: [Range],
-  take trend: List<Int>,
-) -> Search {
-  proved require is_product(factors, order) and ranges.size == order.size and order.is_rising(trend)
-  claim identical(result.order, old order) and result.trend == old trend
-
-  successors = order.successors()
-  lowest_highs = limits.lowest_highs(order, ranges)
-  bounds = List.filled_by(order.size, cell => max(lowest_highs[cell], trend[cell]))
-  budget = least_budget + sweep.batch_cost(factors, ranges) / sweep.batch_size / search_step_cost
-  var reaches = List.filled(order.size, Size(0))
-  for cell, range in ranges {
-    if range.low > trend[cell] {
-      region = region_under(proof_only(order), successors, bounds, cell, range.low, budget)
-      reaches[cell] = region?.size else order.size
-    }
-  }
-
-  Search { factors, order, trend, successors, budget, reaches }
-}
-
-// Searches from each cell that's above the trend and reaches at least that far. It then widens
-// their ranges to the trend, so that they draw no later search.
-fn Search.set_aside(self, edit ranges: List<Range>, least_reach: Size) -> List<Violation> {
-  proved require ranges.size == @order.size
-  claim is_widening(old ranges, ranges)
-  claim every pair in result { is_clash(@order, old ranges, pair.better, pair.worse) }
-  claim every pair: Violation {
-    if is_clash(@order, old ranges, pair.better, pair.worse) {
-      result.has(pair) or is_clash(@order, ranges, pair.better, pair.worse)
-    }
-  }
-
-  claim if least_reach == 0 {
-    every cell, range in ranges { range.low <= @trend[cell] }
-  }
-
-  is_due = List.filled_by(ranges.size, cell => {
-    ranges[cell].low > @trend[cell] and @reaches[cell] >= least_reach
-  })
-
-  if not is_due.has(true) { return [] }
-
-  found = @find_from(ranges, is_due)
-  ranges = List.filled_by(ranges.size, cell => {
-    if is_due[cell] { Range { ..ranges[cell], low: @trend[cell] } } else { ranges[cell] }
-  })
-
-  found
-}
-
-// The violations whose better cell is due.
-fn Search.find_from(self, ranges: [Range], is_due: [Bool]) -> List<Violation> {
-  proved require ranges.size == @order.size and is_due.size == @order.size
-  claim every pair in result { is_clash(@order, ranges, pair.better, pair.worse) }
-  claim every pair: Violation {
-    if is_clash(@order, ranges, pair.better, pair.worse) and is_due[pair.better] {
-      result.has(pair)
-    }
-  }
-
-  lowest_highs = limits.lowest_highs(@order, ranges)
-  var found = List<Violation>(), far_reaching = List<Size>()
-  for better, range in ranges {
-    // Each pair that's been found is a clash, and each clash so far is found or left to the sweep.
-    invariant every pair in found { is_clash(@order, ranges, pair.better, pair.worse) }
-    invariant every cell in far_reaching { cell < @order.size }
-    invariant every pair: Violation {
-      if pair.better < better
-          and is_clash(@order, ranges, pair.better, pair.worse)
-          and is_due[pair.better] {
-        found.has(pair) or far_reaching.has(pair.better)
-      }
-    }
-
-    if not is_due[better] { continue }
-
-    region = region_under(
-      proof_only(@order),
-      @successors,
-      lowest_highs,
-      better,
-      range.low,
-      @budget,
-    ) else {
-      far_reaching.push(better)
-      continue
-    }
-
-    milder = region.filter(cell => ranges[cell].high < range.low)
-    prove every worse in 0..@order.size {
-      if is_clash(@order, ranges, better, worse) { milder.has(worse) }
-    }
-
-    found.append(milder.map(worse => Violation { better, worse }))
-  }
-
-  found.append(sweep.find_from(@factors, proof_only(@order), ranges, far_reaching))
-  found
-}
-
-// Finds `start` and the cells after it whose `lowest_highs` are below a grade. Any other cell has
-// nothing milder after it, so the search doesn't go through it. It returns none if it would have to
-// look at more links than its budget.
-fn region_under(
-  order: ProofOnly<Order>,
-  successors: [List<Size>],
-  lowest_highs: [Int],
-  start: Size,
-  grade: Int,
-  budget: Int,
-) -> Set<Size>? {
-  proved require order.has_successors(successors)
-    and order.is_rising(lowest_highs)
-    and start < order.size
-  claim if result is some(found) {
-    (every cell in found { cell < order.size and order.leads(start, cell) })
-      and every cell in 0..order.size {
-        if order.leads(start, cell) and lowest_highs[cell] < grade { found.has(cell) }
-      }
-  }
-
-  var region = Set.of([start]), pending: List<Size> = [start], spent = 0
-  while pending.pop() is some(cell) {
-    invariant region.has(start) and every seen in pending { region.has(seen) }
-    invariant every seen in region { seen < order.size and order.leads(start, seen) }
-    invariant every link in order.links {
-      if region.has(link.better)
-          and not pending.has(link.better)
-          and lowest_highs[link.worse] < grade {
-        region.has(link.worse)
-      }
-    }
-
-    spent += successors[cell].size
-    if spent > budget { return none }
-
-    for done, next in successors[cell] {
-      invariant region.has(start)
-        and region.has(cell)
-        and every seen in pending { region.has(seen) }
-      invariant every seen in region { seen < order.size and order.leads(start, seen) }
-      invariant every link in order.links {
-        if link.better != cell
-            and region.has(link.better)
-            and not pending.has(link.better)
-            and lowest_highs[link.worse] < grade {
-          region.has(link.worse)
-        }
-      }
-
-      invariant every seen in successors[cell][..done] {
-        if lowest_highs[seen] < grade { region.has(seen) }
-      }
-
-      proof leads_one_further(order, start, cell, next)
-      if lowest_highs[next] < grade and region.add(next) { pending.push(next) }
-    }
-  }
-
-  prove every cell in 0..order.size {
-    if order.leads(start, cell) and lowest_highs[cell] < grade { region.has(cell) }
-  } by {
-    follow(
-      order,
-      start,
-      cell,
-      at => 0 <= at < lowest_highs.size and (lowest_highs[at] >= grade or region.has(at)),
-    )
-  }
-
-  region
-}
-
-// Whether each range includes the one that it was before.
-spec fn is_widening(before: [Range], after: [Range]) -> Bool {
-  after.size == before.size and every cell, range in after {
-    range.low <= before[cell].low and before[cell].high <= range.high
-  }
 }
 
 // Whether the pairs are just those that clash, once each and in order.
