@@ -1,3 +1,4 @@
+// Finds the cheapest repair. obstacle.stet says why there may be none.
 part of monotone
 
 // A consistent table, the cells that were changed to make it, in order, and what that cost.

@@ -1,10 +1,71 @@
+// Says which grades would fit each blank cell, and fills the blanks in.
 part of monotone
+
+// The grades that a blank cell could be given, from `lowest` to `highest` and including both.
+pub data BlankRange { cell: Size, lowest: Size, highest: Size }
 
 // A consistent table, and the blanks that were filled to make it, in order.
 pub data Draft { table: Table, filled: List<FilledCell> }
 
 // A cell that was blank, and the grade that it was given.
 pub data FilledCell { cell: Size, grade: Size }
+
+// The range of each blank cell, in the order of the cells. Each range supposes that the other
+// blanks stay blank, so ask again after you fill one.
+pub fn Table.blank_ranges(self) -> List<BlankRange> fails Inconsistent | InBreach {
+  claim succeeds == @is_consistent_with(@grading())
+  claim if fails Inconsistent(problem) {
+    @violates(@grading(), problem.violation.better, problem.violation.worse)
+      and problem.description == @explanation_of(problem.violation)
+  }
+
+  claim if fails InBreach(problem) {
+    @is_sound(@grading())
+      and @is_in_breach(@grading(), problem.breach.cell)
+      and @has_strictest_bounds(problem.breach)
+      and @is_explanation_of(problem.breach, problem.description)
+  }
+
+  claim if succeeds {
+    result.map(blank => Int(blank.cell))
+      == range_list(0, @cells.size).filter(cell => @cells[cell].grade is none)
+  }
+
+  claim if succeeds {
+    every blank in result { @is_exact(blank) }
+  }
+
+  proof clashes_are_violations(self, @grading(), @graded_ranges())
+  proof clashes_are_inconsistencies(self, @grading(), @bounded_ranges())
+  ranges = limits.tighten(@order, @bounded_ranges()) else {
+    if @clash_to_name(@graded_ranges()) is some(violation) {
+      fail Inconsistent { violation, description: @explain(violation) }
+    }
+
+    breach = @breaches()[0]
+    fail InBreach { breach, description: @explain_breach(breach) }
+  }
+
+  var blanks = List<BlankRange>()
+  for cell, range in ranges {
+    invariant blanks.map(blank => Int(blank.cell))
+      == range_list(0, cell).filter(at => @cells[at].grade is none)
+    invariant every blank in blanks { @is_exact(blank) }
+
+    if @cells[cell].grade is none {
+      prove every grade in 0..@grades.size {
+        @is_consistent_with(@grading().with_item_at(cell, grade))
+          == (range.low <= grade <= range.high)
+      } by {
+        tight_range_is_exact(self, @bounded_ranges(), cell, range, grade)
+      }
+
+      blanks.push(BlankRange { cell, lowest: range.low, highest: range.high })
+    }
+  }
+
+  blanks
+}
 
 // Gives each blank the grade in its range that's nearest to the wanted one. A locked blank stays
 // blank. On an inconsistent table it fails as `blank_ranges` does.
