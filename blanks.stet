@@ -14,17 +14,8 @@ pub data FilledCell { cell: Size, grade: Size }
 // blanks stay blank, so ask again after you fill one.
 pub fn Table.blank_ranges(self) -> List<BlankRange> fails Inconsistent | InBreach {
   claim succeeds == @is_consistent_with(@grading())
-  claim if fails Inconsistent(problem) {
-    @violates(@grading(), problem.violation.better, problem.violation.worse)
-      and problem.description == @explanation_of(problem.violation)
-  }
-
-  claim if fails InBreach(problem) {
-    @is_sound(@grading())
-      and @is_in_breach(@grading(), problem.breach.cell)
-      and @has_strictest_bounds(problem.breach)
-      and @is_explanation_of(problem.breach, problem.description)
-  }
+  claim if fails Inconsistent(problem) { @is_violation_report(problem) }
+  claim if fails InBreach(problem) { @is_breach_report(problem) }
 
   claim if succeeds {
     result.map(blank => Int(blank.cell))
@@ -35,17 +26,7 @@ pub fn Table.blank_ranges(self) -> List<BlankRange> fails Inconsistent | InBreac
     every blank in result { @is_exact(blank) }
   }
 
-  proof clashes_are_violations(self, @grading(), @graded_ranges())
-  proof clashes_are_inconsistencies(self, @grading(), @bounded_ranges())
-  ranges = limits.tighten(@order, @bounded_ranges()) else {
-    if @clash_to_name(@graded_ranges()) is some(violation) {
-      fail Inconsistent { violation, description: @explain(violation) }
-    }
-
-    breach = @breaches()[0]
-    fail InBreach { breach, description: @explain_breach(breach) }
-  }
-
+  ranges = @consistent_ranges()
   var blanks = List<BlankRange>()
   for cell, range in ranges {
     invariant blanks.map(blank => Int(blank.cell))
@@ -74,17 +55,8 @@ pub fn Table.fill_blanks(self, wanted: Size) -> Draft fails Inconsistent | InBre
 
   // It fails just when the table is inconsistent, and says why.
   claim succeeds == @is_consistent_with(@grading())
-  claim if fails Inconsistent(problem) {
-    @violates(@grading(), problem.violation.better, problem.violation.worse)
-      and problem.description == @explanation_of(problem.violation)
-  }
-
-  claim if fails InBreach(problem) {
-    @is_sound(@grading())
-      and @is_in_breach(@grading(), problem.breach.cell)
-      and @has_strictest_bounds(problem.breach)
-      and @is_explanation_of(problem.breach, problem.description)
-  }
+  claim if fails Inconsistent(problem) { @is_violation_report(problem) }
+  claim if fails InBreach(problem) { @is_breach_report(problem) }
 
   // Each unlocked blank gets the nearest grade that fits, and nothing else changes.
   claim if succeeds {

@@ -36,6 +36,30 @@ pub fn Table.violations(self) -> List<Violation> {
   violations.list(@factors(), @order, @graded_ranges(), @grades.size)
 }
 
+// The grades that each cell can have, given all of the grades and bounds. If the table is
+// inconsistent, this fails with a violation if there is one, and otherwise with the first breach.
+fn Table.consistent_ranges(self) -> List<Range> fails Inconsistent | InBreach {
+  claim succeeds == @is_consistent_with(@grading())
+  claim if fails Inconsistent(problem) { @is_violation_report(problem) }
+  claim if fails InBreach(problem) { @is_breach_report(problem) }
+  claim if succeeds {
+    has_no_clash(@order, @bounded_ranges())
+      and limits.is_tight(@order, result)
+      and every cell, range in result { is_tightened(@order, @bounded_ranges(), cell, range) }
+  }
+
+  proof clashes_are_inconsistencies(self, @grading(), @bounded_ranges())
+  if limits.tighten(@order, @bounded_ranges()) is some(ranges) { return ranges }
+
+  proof clashes_are_violations(self, @grading(), @graded_ranges())
+  if @clash_to_name(@graded_ranges()) is some(violation) {
+    fail Inconsistent { violation, description: @explain(violation) }
+  }
+
+  breach = @breaches()[0]
+  fail InBreach { breach, description: @explain_breach(breach) }
+}
+
 // Pins every graded cell to its grade.
 fn Table.graded_ranges(self) -> List<Range> {
   claim @pins(@grading(), result)

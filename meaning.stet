@@ -260,6 +260,20 @@ pub spec fn Table.is_ceiling_of(self, cell: Int, ceiling: Bound) -> Bool {
     and is_no_worse(@axes, cell, ceiling.set_at)
 }
 
+// Whether a failure has one of the table's violations, and explains it.
+pub spec fn Table.is_violation_report(self, problem: Inconsistent) -> Bool {
+  @violates(@grading(), problem.violation.better, problem.violation.worse)
+    and problem.description == @explanation_of(problem.violation)
+}
+
+// Whether the table has no violations, and a failure has one of its breaches and explains it.
+pub spec fn Table.is_breach_report(self, problem: InBreach) -> Bool {
+  @is_sound(@grading())
+    and @is_in_breach(@grading(), problem.breach.cell)
+    and @has_strictest_bounds(problem.breach)
+    and @is_explanation_of(problem.breach, problem.description)
+}
+
 // Whether a range has every grade that would keep the table consistent and no other, and isn't
 // empty.
 pub spec fn Table.is_exact(self, blank: BlankRange) -> Bool {
