@@ -17,8 +17,8 @@ part lookup
 part meaning
 part obstacle
 part orders
+part proofs/blanks
 part proofs/bounds
-part proofs/fill
 part proofs/monotone
 part proofs/repair
 part repair

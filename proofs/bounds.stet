@@ -33,7 +33,7 @@ spec fn Table.confining(self, grading: [Size?]) -> [Range] {
 }
 
 // The highest `low` up to a cell, among the first `count` cells, or else 0.
-spec fn floor_at(order: Order, ranges: [Range], cell: Int, count: Int) -> Int {
+spec fn highest_low(order: Order, ranges: [Range], cell: Int, count: Int) -> Int {
   require 0 <= count <= ranges.size
   decreases count
   claim result >= 0
@@ -45,28 +45,30 @@ spec fn floor_at(order: Order, ranges: [Range], cell: Int, count: Int) -> Int {
     or any other in 0..count { order.leads(other, cell) and ranges[other].low == result }
 
   if count == 0 { return 0 }
-  earlier = floor_at(order, ranges, cell, count - 1)
+  earlier = highest_low(order, ranges, cell, count - 1)
   if order.leads(count - 1, cell) { max(earlier, ranges[count - 1].low) } else { earlier }
 }
 
 // Gives each cell the mildest grade that it can have.
-spec fn filled_in(order: Order, ranges: [Range]) -> [Int] {
+spec fn mildest_grades(order: Order, ranges: [Range]) -> [Int] {
   opaque
 
   claim result.size == ranges.size
-  claim every cell in 0..ranges.size { result[cell] == floor_at(order, ranges, cell, ranges.size) }
+  claim every cell in 0..ranges.size {
+    result[cell] == highest_low(order, ranges, cell, ranges.size)
+  }
 
-  range_list(0, ranges.size).map(cell => floor_at(order, ranges, cell, ranges.size))
+  range_list(0, ranges.size).map(cell => highest_low(order, ranges, cell, ranges.size))
 }
 
-proof fn filling_fits(order: Order, ranges: [Range]) {
+proof fn mildest_grades_fit(order: Order, ranges: [Range]) {
   require ranges.size == order.size, has_no_clash(order, ranges)
   require every range in ranges { range.high >= 0 }
 
-  spec filled = filled_in(order, ranges)
-  claim order.is_rising(filled) and is_within(ranges, filled)
+  spec mildest = mildest_grades(order, ranges)
+  claim order.is_rising(mildest) and is_within(ranges, mildest)
 
-  prove every link in order.links { filled[link.better] <= filled[link.worse] } by {
+  prove every link in order.links { mildest[link.better] <= mildest[link.worse] } by {
     link_leads(order, link.better, link.worse)
   }
 }
@@ -98,8 +100,8 @@ proof fn clashes_are_inconsistencies(table: Table, grading: [Size?], ranges: [Ra
   claim has_no_clash(table.order, ranges) == table.is_consistent_with(grading)
 
   if has_no_clash(table.order, ranges) {
-    filling_fits(table.order, ranges)
-    rising_grades_are_consistent(table, grading, ranges, filled_in(table.order, ranges))
+    mildest_grades_fit(table.order, ranges)
+    rising_grades_are_consistent(table, grading, ranges, mildest_grades(table.order, ranges))
   }
 }
 
@@ -110,8 +112,8 @@ proof fn tight_range_is_exact(table: Table, ranges: [Range], cell: Int, tight: R
   claim table.is_consistent_with(table.grading().with_item_at(cell, grade))
     == (tight.low <= grade <= tight.high)
 
-  filled = table.grading().with_item_at(cell, grade)
-  clashes_are_inconsistencies(table, filled, table.confining(filled))
+  trial = table.grading().with_item_at(cell, grade)
+  clashes_are_inconsistencies(table, trial, table.confining(trial))
 }
 
 // A cell's strictest bounds are enough to tell whether it's in breach.

@@ -65,36 +65,33 @@ proof fn rising_grades_are_a_repair(
   rising_grades_are_consistent(table, grading, ranges, grades)
 }
 
-// Filling in a repair's blanks gives grades that meet every demand.
+// With each blank at its mildest grade, a repair meets every demand.
 proof fn repair_meets_demands(table: Table, direction: Direction, rival: [Size?]) {
   require table.is_repair(rival, direction)
 
-  spec filled = filled_in(table.order, table.confining(rival))
-  claim table.order.is_rising(filled) and table.agrees(filled, rival)
-  claim is_within(table.demanded_ranges(direction), filled)
+  spec mildest = mildest_grades(table.order, table.confining(rival))
+  claim table.order.is_rising(mildest) and table.agrees(mildest, rival)
+  claim is_within(table.demanded_ranges(direction), mildest)
 
-  filling_fits(table.order, table.confining(rival))
+  mildest_grades_fit(table.order, table.confining(rival))
 }
 
-// Filling in a repair's blanks gives one of the answers that the solver considered.
-proof fn repair_can_be_filled_in(
-  table: Table,
-  direction: Direction,
-  tight: [Range],
-  rival: [Size?],
-) {
+// With each blank at its mildest grade, a repair is one of the answers that the solver considered.
+proof fn repair_was_considered(table: Table, direction: Direction, tight: [Range], rival: [Size?]) {
   require table.are_demand_limits(tight, direction), table.is_repair(rival, direction)
 
-  spec filled = filled_in(table.order, table.confining(rival))
-  claim table.order.is_rising(filled) and is_within(tight, filled) and table.agrees(filled, rival)
+  spec mildest = mildest_grades(table.order, table.confining(rival))
+  claim table.order.is_rising(mildest)
+    and is_within(tight, mildest)
+    and table.agrees(mildest, rival)
 
   repair_meets_demands(table, direction, rival)
-  prove every a in 0..filled.size {
-    every b in 0..filled.size {
-      if table.order.leads(a, b) { filled[a] <= filled[b] }
+  prove every a in 0..mildest.size {
+    every b in 0..mildest.size {
+      if table.order.leads(a, b) { mildest[a] <= mildest[b] }
     }
   } by {
-    rises_along(table.order, filled, a, b)
+    rises_along(table.order, mildest, a, b)
   }
 }
 
@@ -149,10 +146,10 @@ proof fn beats_rival(
 
   claim table.is_no_dearer(grading, rival) and table.wins_any_tie(grading, rival)
 
-  filled = Numbers { items: filled_in(table.order, table.confining(rival)) }
-  repair_can_be_filled_in(table, direction, tight, rival)
+  mildest = Numbers { items: mildest_grades(table.order, table.confining(rival)) }
+  repair_was_considered(table, direction, tight, rival)
   scaled_cost(table, direction, goals, scale, grades, grading)
-  scaled_cost(table, direction, goals, scale, filled.items, rival)
+  scaled_cost(table, direction, goals, scale, mildest.items, rival)
 }
 
 proof fn no_dearer_than_nothing(table: Table, direction: Direction, grading: [Size?]) {
