@@ -94,18 +94,23 @@ fn Breach.fault(self, grade: Size?) -> Fault? {
 }
 
 // A breach for a person to read, with just the bounds that are at fault. It's out of date if one of
-// its bounds has since been changed, or if they no longer put its cell in breach.
+// its bounds has since been changed, or if they no longer put its cell in breach. The breach
+// should come from this table or one with the same axes, since it's taken at its word that its
+// bounds bind its cell.
 pub fn Table.explain_breach(self, breach: Breach) -> Text {
   require breach.cell < @cells.size
-  claim if @has_strictest_bounds(breach) and @is_in_breach(@grading(), breach.cell) {
-    @is_explanation_of(breach, result)
-  }
 
   spec out_of_date = "the breach at " + @description_of(breach.cell) + " is out of date"
   claim if @still_holds(breach) {
     @is_explanation_of(breach, result)
   } else {
     result == out_of_date
+  }
+
+  // A fresh breach is never out of date. The claim above doesn't say so, since it leaves open
+  // whether a fresh breach still holds.
+  claim if @has_strictest_bounds(breach) and @is_in_breach(@grading(), breach.cell) {
+    @is_explanation_of(breach, result)
   }
 
   // However old a breach is, it never blames a cell that's within its bounds.
