@@ -2,7 +2,7 @@
 // what a consistent table is, and the others build on them.
 part of monotone
 
-// ---- Order and violations ----
+// ## Order and violations
 
 // Whether cell `a` has an input that's at least as good as cell `b`'s, on every axis.
 pub spec fn is_no_worse(axes: [Axis], a: Int, b: Int) -> Bool {
@@ -32,7 +32,7 @@ pub spec fn Table.is_sound(self, grading: [Size?]) -> Bool {
   }
 }
 
-// ---- Bounds and consistency ----
+// ## Bounds and consistency
 
 // Whether the cell at `setter` has a floor above this grade, which binds `cell`.
 pub spec fn Table.floor_forbids(self, setter: Int, cell: Int, grade: Int) -> Bool {
@@ -72,7 +72,7 @@ pub spec fn Table.is_consistent_with(self, grading: [Size?]) -> Bool {
   @is_sound(grading) and every cell in 0..grading.size { not @is_in_breach(grading, cell) }
 }
 
-// ---- What a breach records ----
+// ## What a breach records
 
 // Whether a breach has the strictest floor and ceiling that bind its cell, and cells that set them.
 pub spec fn Table.has_strictest_bounds(self, breach: Breach) -> Bool {
@@ -134,7 +134,7 @@ pub spec fn Table.still_holds(self, breach: Breach) -> Bool {
     }
 }
 
-// ---- Demands and obstacles ----
+// ## Demands and obstacles
 
 // The grading with just the locked cells filled in.
 pub spec fn Table.locked_grading(self) -> [Size?] {
@@ -188,7 +188,7 @@ pub spec fn Table.is_obstacle(self, obstacle: Obstacle, direction: Direction) ->
     }
 }
 
-// ---- Repairs and their costs ----
+// ## Repairs and their costs
 
 // Whether a grading is consistent, keeps the locked cells and the direction, and has the same
 // blanks.
@@ -283,7 +283,7 @@ pub spec fn Table.is_change_to(self, grading: [Size?], change: Change) -> Bool {
     and grading[change.cell] == change.to
 }
 
-// ---- Ranges and fills ----
+// ## Ranges and fills
 
 // Whether a range has every grade that would keep the table consistent and no other, and isn't
 // empty.
@@ -334,7 +334,7 @@ pub spec fn Table.are_filled_in(self, grading: [Size?], filled: [FilledCell]) ->
     and every one in filled { one.cell < grading.size and grading[one.cell] == one.grade }
 }
 
-// ---- Making a table, and finding its cells ----
+// ## Making a table, and finding its cells
 
 // How many cells a table with these axes has.
 pub spec fn size_of(axes: [Axis]) -> Int {
@@ -391,7 +391,7 @@ pub spec fn levels_at(axes: [Axis], cell: Int) -> [Text] {
   levels_at(axes[..axes.size - 1], cell / width) + [last.levels[cell % width]]
 }
 
-// ---- Edits ----
+// ## Edits
 
 // Whether a table is the same as an earlier one, except that it has this cell at `at`.
 pub spec fn Table.is_edit_of(self, earlier: Table, at: Int, cell: Cell) -> Bool {
@@ -428,7 +428,7 @@ pub spec fn has_valid_bounds(cell: Cell, grade_count: Int) -> Bool {
     and are_in_order(cell.floor, cell.ceiling)
 }
 
-// ---- Sentences and failures ----
+// ## Sentences and failures
 
 // How a person is told of a cell: by its levels, in the order of the axes, and then its grade.
 pub spec fn Table.description_of(self, cell: Int) -> [u8] {
