@@ -1,33 +1,28 @@
 // Bounds every cell of a 300 by 300 table, lists its breaches and repairs it, in a few seconds.
-import monotone { Axis, Direction, Table }
+import monotone { Direction, Table }
 import random
-import tasks
+import ./support/large_tables { is_quick, numbered_axis, numerals }
 
 const side = 300
 
-// Each run needs a second or less. Only CPU time counts, so a busy machine is fine.
+// Each run needs a second or less.
 const time_allowed = 5s
 
 fn main() -> u8 {
+  var results = List<Bool>()
   for grade_count in [5, 2 * side] {
     for direction in Direction.all {
-      limits = tasks.Limits { cpu: :total(time_allowed) }
-      tasks.isolated(
-        limits: limits,
-        () => run(grade_count, direction),
-      ) catch tasks.StopReport(report) {
-        Log.line("{grade_count} grades, {direction}: {report}")
-        return 1
-      }
+      what = "{grade_count} grades, {direction}"
+      results.push(is_quick(what, () => run(grade_count, direction), time: time_allowed))
     }
   }
 
-  0
+  if results.has(false) { 1 } else { 0 }
 }
 
 fn run(grade_count: Size, direction: Direction) {
   var rng = random.new(1), breach_count = 0
-  axes = [Axis.ordered("row", numerals(side)), Axis.ordered("column", numerals(side))]
+  axes = [numbered_axis(side), numbered_axis(side)]
   var table = Table.new(axes, numerals(grade_count), List.filled(side * side, ""))
   for cell in 0..side * side {
     // The bounds rise along both axes, so each cell's own are the strictest that bind it.
@@ -55,5 +50,3 @@ fn run(grade_count: Size, direction: Direction) {
   if not repaired.is_consistent() { panic("expected a consistent table") }
   if repaired.breaches() != [] { panic("expected no breach to be left") }
 }
-
-fn numerals(count: Size) -> List<Text> { List.filled_by(count, number => "{number}") }

@@ -1,10 +1,9 @@
 // Runs tables of 250,000 cells through each call. A method that's quadratic in the number of cells
 // would take minutes.
-import monotone { Axis, StepCost, Table }
+import monotone { StepCost, Table }
+import ./support/large_tables { numbered_axis, numerals, paired_axis }
 
 const side = 500
-
-fn numerals(count: Size) -> List<Text> { List.filled_by(count, number => "{number}") }
 
 fn check(is_right: Bool, what: Str) {
   if not is_right { panic("expected {what}") }
@@ -18,7 +17,7 @@ fn main() {
 
 fn check_square() {
   // The grade is the row plus the column, so the table starts out consistent.
-  axes = [Axis.ordered("row", numerals(side)), Axis.ordered("column", numerals(side))]
+  axes = [numbered_axis(side), numbered_axis(side)]
   cells = List.filled_by(side * side, cell => "{cell / side + cell % side}")
   sound = Table.new(axes, numerals(2 * side - 1), cells)
   check(sound.repair().table == sound, "the consistent table to be untouched")
@@ -47,22 +46,21 @@ fn check_square() {
 
 // Half of the levels come before level 0 and the rest after it, so all flow passes through it.
 fn check_hourglass() {
-  levels = numerals(side * side)
-  var pairs = List<(Text, Text)>(), cells: List<Text> = [""]
-  for level in levels[1..] {
-    is_before = cells.size % 2 == 0
-    pairs.push(if is_before { (level, "0") } else { ("0", level) })
+  var pairs = List<(Int, Int)>(), cells: List<Text> = [""]
+  for level in 1..side * side {
+    is_before = level % 2 == 0
+    pairs.push(if is_before { (level, 0) } else { (0, level) })
     cells.push(if is_before { "high" } else { "low" })
   }
 
-  table = Table.new([Axis.partly_ordered("site", levels, pairs)], ["low", "high"], cells)
+  table = Table.new([paired_axis(side * side, pairs)], ["low", "high"], cells)
   check(table.repair().cost == side * side / 2 - 1, "the smaller half to change")
 }
 
 // In row r, the left half has grade r + side and the right half has grade r. At the largest cost
 // each way, every grade between those is as cheap for the row, and takes as many steps.
 fn check_ties() {
-  axes = [Axis.ordered("row", numerals(side)), Axis.ordered("column", numerals(side))]
+  axes = [numbered_axis(side), numbered_axis(side)]
   cells = List.filled_by(side * side, cell => {
     "{cell / side + if cell % side < side / 2 { side } else { 0 }}"
   })

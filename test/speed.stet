@@ -1,7 +1,9 @@
 // Checks that calls on large tables take seconds, and not minutes.
-import monotone { Axis, Table, Violation }
+import monotone { Table, Violation }
 import random
-import ./support/large_tables { Layout, grid_layout, is_quick, numbered_axis, numerals }
+import ./support/large_tables {
+  Layout, grid_layout, is_quick, numbered_axis, numerals, paired_axis,
+}
 
 // Each of these has about 160,000 cells.
 const shapes: List<List<Size>> = [
@@ -104,8 +106,7 @@ fn lists_violations(layout: Layout, grade_count: Size, blank_percent: Int) -> Bo
 // One partly ordered axis, on which each level comes just before one of the next four.
 fn tree_layout(size: Size) -> Layout {
   var rng = random.new(1)
-  levels = numerals(size)
-  pairs = List.filled_by(size - 1, at => (levels[at], levels[min(at + 1 + rng.below(4), size - 1)]))
-  axis = Axis.partly_ordered("axis", levels, pairs)
+  pairs = List.filled_by(size - 1, at => (Int(at), min(at + 1 + rng.below(4), size - 1)))
+  axis = paired_axis(size, pairs)
   Layout { name: "a tree", axes: [axis], heights: List.filled_by(size, level => level) }
 }

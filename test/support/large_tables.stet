@@ -1,9 +1,9 @@
-// Large tables and a time limit, for the scripts to share.
+// Large tables and a time limit, for the scripts and the benchmark to share.
 import monotone { Axis }
 import tasks
 
-// Each call needs a second or so, and one that's quadratic needs up to minutes.
-const time_allowed = 10s
+// Most calls need a second or so, and one that's quadratic needs up to minutes.
+const usual_time_allowed = 10s
 
 // Some axes, and a height for each cell, which never falls as its input gets worse.
 pub data Layout { name: Text, axes: List<Axis>, heights: List<Int> }
@@ -16,8 +16,9 @@ pub fn is_quick<E: Copy>(
   what: Str,
   call: concurrent fn() fails E,
   memory: Int = Size.max_items(),
+  time: Duration = usual_time_allowed,
 ) -> Bool fails E {
-  limits = tasks.Limits { cpu: :total(time_allowed), memory }
+  limits = tasks.Limits { cpu: :total(time), memory }
   tasks.isolated(limits: limits, () => call()) catch tasks.StopReport(report) {
     Log.line("{what}: {report}")
     return false
