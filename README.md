@@ -161,7 +161,7 @@ The six edits and `cell_at` are also proved not to panic, given numbers that are
 - That `fill_blanks` fails with the same violation or breach as `blank_ranges`.
 - The sentence that a failure prints around its names or its description.
 
-The tests compare random tables of up to 9 cells with a model that tries every repair, and those of up to 100 with a textbook minimum cut, grade for grade and at costs up to the largest. Tables with bounds get both comparisons in each direction, up to 60 cells. Fills are compared with a model that tries every grade in each blank, up to 12 cells. The tests run random edits, repairs and fills beside a plain list, and explain kept breaches after random edits, and test/large.stet runs tables of 250,000 cells. test/speed.stet limits the time that `repair` and `violations` take on large tables of many shapes, and test/bounds.stet does so for a 300 × 300 table with bounds on every cell. test/fill.stet gives the filling of a nearly blank one a second. The other scripts in test/ give each call 10 s, on tables that are nearly blank, have lopsided costs, have wide hierarchies or list pairs that follow from the others.
+The tests compare random tables of up to 9 cells with a model that tries every repair, and those of up to 100 with a textbook minimum cut, grade for grade and at costs up to the largest. Tables with bounds get both comparisons in each direction, up to 60 cells. Fills are compared with a model that tries every grade in each blank, up to 12 cells. The tests run random edits, repairs and fills beside a plain list, and explain kept breaches after random edits, and test/check_large_answers.stet runs tables of 250,000 cells. test/time_damaged_shapes.stet limits the time that `repair` and `violations` take on large tables of many shapes, and test/time_bounded_repairs.stet does so for a 300 × 300 table with bounds on every cell. test/time_fills.stet gives the filling of a nearly blank one a second. The other scripts in test/ give each call 10 s, on tables that are nearly blank, have lopsided costs, have wide hierarchies or list pairs that follow from the others.
 
 ## Speed
 A repair takes one cut for each doubling of the number of grades. bench/main.stet measures times like these, and a million cells need about half a gigabyte.

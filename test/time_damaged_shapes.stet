@@ -1,4 +1,4 @@
-// Checks that calls on large tables take seconds, and not minutes.
+// Checks that repairs and listings stay quick on large tables of many shapes and kinds of damage.
 import monotone { Table, Violation }
 import random
 import ./support/large_tables {
