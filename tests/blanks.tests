@@ -1,6 +1,6 @@
 import monotone { BlankRange, Bound, Breach, InBreach, Inconsistent, Violation }
 import ./examples { grid, high, low, medium, row }
-import ./model { random_bounded_model, random_model }
+import ./model { each_random_model }
 
 test "a blank lies between the graded cells before it and after it" {
   expect grid("l.m/m..").blank_ranges() == [
@@ -72,12 +72,7 @@ test "bounds narrow the ranges of the blanks that they bind" {
 }
 
 test "the ranges have just the grades that keep the model consistent" (seed: u64) {
-  model = if each(false, true) {
-    random_bounded_model(seed, max_cells: 12, max_grades: 4)
-  } else {
-    random_model(seed, max_cells: 12, max_grades: 4)
-  }
-
+  model = each_random_model(seed, max_cells: 12, max_grades: 4)
   violations = model.violations(model.grades())
   expect model.table.is_consistent() == model.is_consistent(model.grades())
 

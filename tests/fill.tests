@@ -1,6 +1,6 @@
 import monotone { Bound, Breach, Cell, FilledCell, InBreach, Inconsistent, StepCost, Violation }
 import ./examples { grid, hazards, high, low, medium, risk_matrix, row }
-import ./model { Model, random_bounded_model, random_model }
+import ./model { each_random_model }
 
 test "blanks get the wanted grade if it fits, and my own table keeps them" {
   table = row("l..h")
@@ -88,16 +88,8 @@ test "costs play no part in a fill, and are kept along with the locks" {
   expect grid("L../.M.", cost).fill_blanks(high).table == grid("Lmh/mMh", cost)
 }
 
-fn any_model(seed: u64, has_bounds: Bool) -> Model {
-  if has_bounds {
-    random_bounded_model(seed, max_cells: 12, max_grades: 5)
-  } else {
-    random_model(seed, max_cells: 12, max_grades: 5)
-  }
-}
-
 test "a fill is consistent, and has the model's grade in each cell" (seed: u64) {
-  var model = any_model(seed, has_bounds: each(false, true))
+  var model = each_random_model(seed, max_cells: 12, max_grades: 5)
 
   // Few random tables are consistent until they're repaired.
   model.table = (model.table.repair() catch _ { return }).table
@@ -119,7 +111,7 @@ test "a fill is consistent, and has the model's grade in each cell" (seed: u64) 
 }
 
 test "a fill fails just as asking for the ranges does" (seed: u64) {
-  table = any_model(seed, has_bounds: each(false, true)).table
+  table = each_random_model(seed, max_cells: 12, max_grades: 5).table
   for wanted in 0..table.grades.size {
     _ = table.blank_ranges() catch failure {
       match failure {

@@ -57,6 +57,15 @@ pub fn random_bounded_model(seed: u64, max_cells: Size, max_grades: Size) -> Mod
   model
 }
 
+// Makes a test run twice, on a table without bounds and on one with them.
+pub fn each_random_model(seed: u64, max_cells: Size, max_grades: Size) -> Model {
+  if each(false, true) {
+    random_bounded_model(seed, max_cells, max_grades)
+  } else {
+    random_model(seed, max_cells, max_grades)
+  }
+}
+
 fn random_axis(edit rng: random.Rng, name: Str, size: Size) -> (Axis, List<List<Bool>>) {
   levels = numbered(name, size)
   if rng.below(2) == 0 {

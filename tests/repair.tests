@@ -4,7 +4,7 @@ import monotone {
 import ./examples {
   drawn, grid, hazards, high, low, medium, numbered, numbered_axis, risk_matrix, row,
 }
-import ./model { random_bounded_model, random_model }
+import ./model { each_random_model }
 
 test "one stray cell is changed, and not the many that it contradicts" {
   repair = grid("hll/llm/lmh").repair()
@@ -117,12 +117,7 @@ test "the largest costs add up exactly" {
 
 test "the repair is the best of all that the model can list" (seed: u64) {
   (max_cells, max_grades) = each((9, 3), (6, 5), (3, 18))
-  model = if each(false, true) {
-    random_bounded_model(seed, max_cells, max_grades)
-  } else {
-    random_model(seed, max_cells, max_grades)
-  }
-
+  model = each_random_model(seed, max_cells, max_grades)
   direction = each(Direction.all)
   rivals = model.all_repairs(direction)
   repair = model.table.repair(direction) catch obstacle {
