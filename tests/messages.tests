@@ -75,15 +75,8 @@ test "names are shown as they were given" {
 
 test "each cell and each failure has the names that the model counts off" (seed: u64) {
   model = random_model(seed, max_cells: 60, max_grades: 5)
-  var paths: List<List<Text>> = [[]]
-  for axis in model.table.axes {
-    paths = paths.flat_map(path => axis.levels.map(level => path + [level]))
-  }
-
-  var labels = List<Text>()
-  for cell, grade in model.grades() {
-    name: Text = if grade is some(number) { "g{number}" } else { "blank" }
-    labels.push("{paths[cell].join("/")} ({name})")
+  (paths, labels) = (model.paths(), model.labels())
+  for cell in 0..model.table.cells.size {
     expect model.table.levels_of(cell) == paths[cell] and model.table.cell_at(paths[cell]) == cell
     expect model.table.describe(cell) == labels[cell]
   }

@@ -1,6 +1,6 @@
-// Random tables, and a slow model of them that's written from the spec and shares no code with the
-// package.
-import monotone { Axis, Breach, Cell, Demand, Direction, Obstacle, StepCost, Table }
+// Random tables, and a slow model of them that's written from the spec. It calls the package only
+// to make a table, and works out every answer and sentence for itself from the table's fields.
+import monotone { Axis, Bound, Breach, Demand, Direction, Obstacle, StepCost, Table }
 import random
 import ./examples { numbered }
 
@@ -164,21 +164,52 @@ pub fn Model.breaches(self, grades: [Size?]) -> List<Int> {
   List.filled_by(grades.size, cell => Int(cell)).filter(cell => @is_in_breach(cell, grades[cell]))
 }
 
-// A breach holds if its bounds are still set, and would put its cell in breach with no others. It
-// then reads as a fresh one does in a table that has just those bounds.
-pub fn Model.sentence_for(self, breach: Breach) -> Text {
-  out_of_date = "the breach at {@table.describe(breach.cell)} is out of date"
-  var bare = copy self
-  for at, cell in @table.cells {
-    floor = if breach.floor?.set_at == at { breach.floor?.grade } else { none }
-    ceiling = if breach.ceiling?.set_at == at { breach.ceiling?.grade } else { none }
-    if floor is none { bare.table.set_floor(at, none) }
-    if ceiling is none { bare.table.set_ceiling(at, none) }
-    if bare.table.cells[at] != Cell { ..cell, floor, ceiling } { return out_of_date }
+// Each cell's levels, counted off row by row.
+pub fn Model.paths(self) -> List<List<Text>> {
+  var paths: List<List<Text>> = [[]]
+  for axis in @table.axes {
+    paths = paths.flat_map(path => axis.levels.map(level => path + [level]))
   }
 
-  if not bare.is_in_breach(breach.cell, @table.cells[breach.cell].grade) { return out_of_date }
-  bare.table.explain_breach(breach)
+  paths
+}
+
+// Each cell's levels and grade, as a sentence shows them.
+pub fn Model.labels(self) -> List<Text> {
+  paths = @paths()
+  List.filled_by(paths.size, at => {
+    name: Text = if @table.cells[at].grade is some(grade) { @table.grades[grade] } else { "blank" }
+    "{paths[at].join("/")} ({name})"
+  })
+}
+
+// A breach holds if its bounds are still set, and would put its cell in breach with no others. It
+// then names both bounds if they leave no grade, and otherwise the one that the grade breaks.
+pub fn Model.sentence_for(self, breach: Breach) -> Text {
+  (cells, label) = (@table.cells, @labels()[breach.cell])
+  out_of_date = "the breach at {label} is out of date"
+  if breach.floor is some(floor) and cells[floor.set_at].floor != floor.grade { return out_of_date }
+  if breach.ceiling is some(ceiling) and cells[ceiling.set_at].ceiling != ceiling.grade {
+    return out_of_date
+  }
+
+  lowest = breach.floor?.grade else 0
+  highest = breach.ceiling?.grade else (@table.grades.size - 1)
+  (the_floor, the_ceiling) =
+    (@phrase_for("floor", breach.floor), @phrase_for("ceiling", breach.ceiling))
+  if lowest > highest {
+    return "no grade for {label} fits both {the_floor}, and {the_ceiling}"
+  }
+
+  grade = cells[breach.cell].grade else return out_of_date
+  if grade < lowest { return "{label} is below {the_floor}" }
+  if grade > highest { return "{label} is above {the_ceiling}" }
+  out_of_date
+}
+
+fn Model.phrase_for(self, kind: Str, bound: Bound?) -> Text {
+  some(Bound { grade, set_at }) = bound else return "no {kind}"
+  "the {kind} {@table.grades[grade]}, set at {@paths()[set_at].join("/")}"
 }
 
 pub fn Model.is_consistent(self, grades: [Size?]) -> Bool {
