@@ -51,7 +51,6 @@ fn Table.consistent_ranges(self) -> List<Range> fails Inconsistent | InBreach {
   proof clashes_are_inconsistencies(self, @grading(), @bounded_ranges())
   if limits.tighten(@order, @bounded_ranges()) is some(ranges) { return ranges }
 
-  proof clashes_are_violations(self, @grading(), @graded_ranges())
   if @clash_to_name(@graded_ranges()) is some(violation) {
     fail Inconsistent { violation, description: @explain(violation) }
   }

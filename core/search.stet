@@ -164,7 +164,6 @@ fn Search.find_from(self, ranges: [Range], is_due: [Bool]) -> List<Violation> {
   for better, range in ranges {
     // Each pair that's been found is a clash, and each clash so far is found or left to the sweep.
     invariant every pair in found { is_clash(@order, ranges, pair.better, pair.worse) }
-    invariant every cell in far_reaching { cell < @order.size }
     invariant every pair: Violation {
       if pair.better < better
           and is_clash(@order, ranges, pair.better, pair.worse)

@@ -35,19 +35,12 @@ fn find_strictest(order: Order, ranges: [Range], factors: [Order], turns: [Size]
 
   var guesses = List.filled_by(order.size, cell => Size(cell))
   for at in turns {
-    invariant are_guesses(order, ranges, guesses)
-
     (blocks, stride) = (product.size(factors[..at]), product.size(factors[at + 1..]))
     proof factor_is_repeated(order, factors, at)
     _ = pass_back(factors[at], blocks, stride, proof_only(order), ranges, edit guesses)
   }
 
-  proof order_is_its_own_factor(order)
-  loop {
-    invariant are_guesses(order, ranges, guesses)
-
-    if not pass_back(order, 1, 1, proof_only(order), ranges, edit guesses) { break }
-  }
+  while pass_back(order, 1, 1, proof_only(order), ranges, edit guesses) {}
 
   prove every cell, guess in guesses {
     every other in 0..order.size {
@@ -83,9 +76,6 @@ inline fn pass_back(
   var has_changed = false
   for block in 0..blocks {
     invariant are_guesses(order, ranges, guesses)
-    invariant if is_whole and not has_changed and block > 0 {
-      are_settled(factor.links, ranges, guesses)
-    }
 
     for at, link in reverse factor.links {
       invariant if is_whole and not has_changed { are_settled(factor.links[at..], ranges, guesses) }

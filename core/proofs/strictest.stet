@@ -40,14 +40,6 @@ spec fn is_repeated_in(order: Order, factor: Order, blocks: Int, stride: Int) ->
   }
 }
 
-proof fn order_is_its_own_factor(order: Order) {
-  claim is_repeated_in(order, order, 1, 1)
-
-  prove every link in order.links { order.leads(link.better, link.worse) } by {
-    link_leads(order, link.better, link.worse)
-  }
-}
-
 proof fn factor_is_repeated(order: Order, factors: [Order], at: Int) {
   require is_product(factors, order), 0 <= at < factors.size
 
